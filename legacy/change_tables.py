@@ -1,0 +1,130 @@
+"""Writes and reads yearly tables of tariff code changes. README.md describes the format.
+
+This is the old module. The command replaces its reader, and checks itself against it.
+"""
+
+import re
+from dataclasses import dataclass, field
+
+YEAR = re.compile(r"[1-9][0-9]{3}")
+NUMBER = re.compile(r"[0-9]+")
+PATTERN = re.compile(r"[0-9]+|[0-9]*(\*|other)")
+EXCEPTION = re.compile(r"[0-9]+|[0-9]*\*")
+NUMBERS_PER_LINE = 8
+
+
+class TableError(Exception):
+    def __init__(self, line, message):
+        super().__init__(f"line {line}: {message}")
+        self.line = line
+        self.message = message
+
+
+@dataclass
+class Side:
+    """One side of a rule. Each pattern is a string such as "851712", "8517*" or "85other"."""
+
+    patterns: list
+    exceptions: list = field(default_factory=list)
+
+
+@dataclass
+class Rule:
+    sources: Side
+    targets: Side
+    line: int = field(default=0, compare=False)
+
+
+@dataclass
+class Entry:
+    """A number that a table opens or closes."""
+
+    number: str
+    line: int = field(default=0, compare=False)
+
+
+@dataclass
+class Table:
+    year: int
+    closed: list = field(default_factory=list)
+    opened: list = field(default_factory=list)
+    rules: list = field(default_factory=list)
+
+
+def write_tables(tables):
+    """Returns the text of a list of Tables."""
+    return "\n".join(_write_table(table) for table in tables)
+
+
+def _write_table(table):
+    lines = [f"year {table.year}"]
+    for keyword, entries in [("close", table.closed), ("open", table.opened)]:
+        for start in range(0, len(entries), NUMBERS_PER_LINE):
+            numbers = [entry.number for entry in entries[start : start + NUMBERS_PER_LINE]]
+            lines.append(" ".join([keyword, *numbers]))
+    for rule in table.rules:
+        lines.append(f"{_write_side(rule.sources)} -> {_write_side(rule.targets)}")
+    return "".join(line + "\n" for line in lines)
+
+
+def _write_side(side):
+    exceptions = ["except", *side.exceptions] if side.exceptions else []
+    return " ".join([*side.patterns, *exceptions])
+
+
+def read_tables(text):
+    """Returns the Tables in a text, with their rules as written, or raises TableError."""
+    tables = []
+    for line, content in enumerate(text.removeprefix("\ufeff").split("\n"), start=1):
+        words = re.findall(r"[^ \t\r]+", content.partition("#")[0])
+        if not words:
+            continue
+        if words[0] == "year":
+            year = _read_year(words[1:], line)
+            if tables and year != tables[-1].year + 1:
+                raise TableError(line, "year out of sequence")
+            tables.append(Table(year))
+        elif not tables:
+            raise TableError(line, "no year yet")
+        elif words[0] == "close":
+            tables[-1].closed += _read_entries(words[1:], line)
+        elif words[0] == "open":
+            tables[-1].opened += _read_entries(words[1:], line)
+        else:
+            tables[-1].rules.append(_read_rule(words, line))
+    if not tables:
+        raise TableError(1, "no tables")
+    return tables
+
+
+def _read_year(words, line):
+    if len(words) != 1 or not YEAR.fullmatch(words[0]):
+        raise TableError(line, "bad year")
+    return int(words[0])
+
+
+def _read_entries(words, line):
+    return [Entry(number, line) for number in _checked(words, NUMBER, line)]
+
+
+def _read_rule(words, line):
+    if words.count("->") != 1:
+        raise TableError(line, "a rule needs one arrow")
+    arrow = words.index("->")
+    return Rule(_read_side(words[:arrow], line), _read_side(words[arrow + 1 :], line), line)
+
+
+def _read_side(words, line):
+    if "except" not in words:
+        return Side(_checked(words, PATTERN, line))
+    at = words.index("except")
+    return Side(_checked(words[:at], PATTERN, line), _checked(words[at + 1 :], EXCEPTION, line))
+
+
+def _checked(words, form, line):
+    if not words:
+        raise TableError(line, "missing code")
+    for word in words:
+        if not form.fullmatch(word):
+            raise TableError(line, f"bad code {word!r}")
+    return words
