@@ -51,6 +51,25 @@ class Table:
     rules: list = field(default_factory=list)
 
 
+@dataclass
+class Code:
+    """One meaning of a number, from the table that opened it to the last year it was open."""
+
+    number: str
+    first_year: int
+    last_year: int
+
+
+@dataclass
+class Link:
+    """Goods that were under `source` in the year before `year` are under `target` in `year`."""
+
+    year: int
+    line: int
+    source: Code
+    target: Code
+
+
 def write_tables(tables):
     """Returns the text of a list of Tables."""
     return "\n".join(_write_table(table) for table in tables)
@@ -128,3 +147,71 @@ def _checked(words, form, line):
         if not form.fullmatch(word):
             raise TableError(line, f"bad code {word!r}")
     return words
+
+
+def read_links(text):
+    """Returns the Codes in a text and the Links that its rules expand to, or raises TableError."""
+    codes, links, before = [], [], {}
+    for table in read_tables(text):
+        after, closing, opening = dict(before), {}, {}
+        for entry in table.closed:
+            if entry.number not in after:
+                raise TableError(entry.line, f"{entry.number} is not open")
+            closing[entry.number] = after.pop(entry.number)
+        for entry in table.opened:
+            if entry.number in after:
+                raise TableError(entry.line, f"{entry.number} is already open")
+            after[entry.number] = opening[entry.number] = Code(entry.number, table.year, table.year)
+        for code in after.values():
+            code.last_year = table.year
+        codes += opening.values()
+
+        sources = _expand_sides({rule.line: rule.sources for rule in table.rules}, before, closing)
+        targets = _expand_sides({rule.line: rule.targets for rule in table.rules}, after, opening)
+        for rule in table.rules:
+            for source in sorted(sources[rule.line]):
+                for target in sorted(targets[rule.line]):
+                    links.append(Link(table.year, rule.line, before[source], after[target]))
+        before = after
+    return codes, links
+
+
+def _expand_sides(sides, in_force, changing):
+    """Maps the line of each of a table's left sides, or right sides, to the numbers it stands for."""
+    chosen, offers = {}, []
+    for line, side in sides.items():
+        matches = {}
+        for pattern in side.patterns:
+            matches[pattern] = _match(pattern, changing if pattern.endswith("other") else in_force, line)
+        matched = set().union(*matches.values())
+        excepted = set().union(*(_match(pattern, matched, line) for pattern in side.exceptions))
+
+        chosen[line] = set()
+        for pattern, numbers in matches.items():
+            if pattern.endswith("other"):
+                offers.append((len(pattern), line, numbers - excepted))
+            else:
+                chosen[line] |= numbers - excepted
+
+    # Hand out what's left, to the longest prefixes first.
+    for longest in sorted({length for length, _, _ in offers}, reverse=True):
+        taken = set().union(*chosen.values())
+        for length, line, numbers in offers:
+            if length == longest:
+                chosen[line] |= numbers - taken
+
+    for line, numbers in chosen.items():
+        if not numbers:
+            raise TableError(line, "empty side")
+    return chosen
+
+
+def _match(pattern, numbers, line):
+    if NUMBER.fullmatch(pattern):
+        found = {pattern} if pattern in numbers else set()
+    else:
+        prefix = pattern.removesuffix("*").removesuffix("other")
+        found = {number for number in numbers if number.startswith(prefix)}
+    if not found:
+        raise TableError(line, f"nothing matches {pattern}")
+    return found
