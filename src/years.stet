@@ -5,3 +5,14 @@ pub fn parse(text: Str) -> Year? {
   if text.size != 4 { return none }
   Year.of(try text.parse_digits(10))
 }
+
+// A run of years, including both ends.
+pub data Span { first: Year, last: Year } where first <= last
+
+pub fn Span.has(self, year: Int) -> Bool { @first <= year <= @last }
+
+pub Span is Shown {
+  fn text(self) -> Text {
+    if @first == @last { "{@first}" } else { "{@first}-{@last}" }
+  }
+}
