@@ -29,6 +29,10 @@ pub Pattern is Shown {
   fn text(self) -> Text { "{@digits}{@reach.suffix}" }
 }
 
+pub fn Pattern.covers(self, number: Str) -> Bool {
+  if @reach is :exact { number == @digits } else { number.starts_with(@digits) }
+}
+
 const spaces = ascii_set(" \t\r")
 
 // Returns one table or more, for consecutive years.
