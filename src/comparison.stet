@@ -35,14 +35,14 @@ fn reading_of(new_history: History) -> Reading {
   Reading { codes, links }
 }
 
-fn check_same(old_reading: Reading, new_reading: Reading) {
+pub fn check_same(old_reading: Reading, new_reading: Reading) {
   claim succeeds == (is_within(old_reading, new_reading) and is_within(new_reading, old_reading))
 
   differences = surplus("old", old_reading, new_reading) + surplus("new", new_reading, old_reading)
   if not differences.is_empty() { fail Disagreement { differences } }
 }
 
-spec fn is_within(reading: Reading, other: Reading) -> Bool {
+pub spec fn is_within(reading: Reading, other: Reading) -> Bool {
   (every code in reading.codes { other.codes.has(code) })
     and every link in reading.links { other.links.has(link) }
 }
