@@ -34,14 +34,16 @@ pub fn read(text: Str) -> History {
 
 // A change links each of its sources to each of its targets.
 pub fn History.links(self) -> List<Link> {
-  var links = List<Link>()
-  for change in @changes {
-    for source in change.sources {
-      for target in change.targets {
-        links.push(Link { year: change.year, line: change.line, source, target })
-      }
+  claim every link: Link {
+    result.has(link) == any change in @changes {
+      link.year == change.year
+        and link.line == change.line
+        and change.sources.has(link.source)
+        and change.targets.has(link.target)
     }
   }
 
-  links
+  @changes.flat_map(change => change.sources.flat_map(source => {
+    change.targets.map(target => Link { year: change.year, line: change.line, source, target })
+  }))
 }

@@ -11,6 +11,11 @@ pub data Span { first: Year, last: Year } where first <= last
 
 pub fn Span.has(self, year: Int) -> Bool { @first <= year <= @last }
 
+pub fn Span.overlaps(self, other: Span) -> Bool { @first <= other.last and other.first <= @last }
+
+// A table takes effect as its year begins, so the first year's table is already in the past.
+pub fn Span.crosses_into(self, year: Int) -> Bool { @first < year <= @last }
+
 pub Span is Shown {
   fn text(self) -> Text {
     if @first == @last { "{@first}" } else { "{@first}-{@last}" }
