@@ -47,3 +47,45 @@ test "a disagreement gives no result" with scenarios {
     }
   })
 }
+
+const example_families = """
+  7 families for 2020-2023
+  F1: 090111(2020-2023)
+  F2: 440710(2020-2021) 440711(2022-2023) 440719(2022-2023)
+    2022 split, line 17: 440710 -> 440711 440719
+  F3: 440791(2020-2023)
+  F4: 440798(2022-2023) 440799(2020-2021)
+    2022 renumbering, line 18: 440799 -> 440798
+  F5: 844332(2020-2023) 851721(2020)
+    2021 merger, line 11: 851721 -> 844332
+  F6: 851712(2020-2021) 851713(2022-2023) 851714(2022-2023)
+    2022 split, line 16: 851712 -> 851713 851714
+  F7: 851721(2023)
+  """
+
+test "families covers all the tables' years, or those that are chosen" with scenarios {
+  with_tool(() => {
+    expect run_command("families tables") == printed(example_families)
+    expect run_command("families tables --from 2021 --to 2021") == printed("""
+      6 families for 2021
+      F1: 090111(2020-2023)
+      F2: 440710(2020-2021)
+      F3: 440791(2020-2023)
+      F4: 440799(2020-2021)
+      F5: 844332(2020-2023)
+      F6: 851712(2020-2021)
+      """)
+  })
+}
+
+test "the chosen years have to be in order, and have tables" with scenarios {
+  with_tool(() => {
+    advice = "since the tables cover 2020-2023: set --from and --to"
+    expect run_command("families tables --from 2019")
+      == stopped(2, "can't compare 2019-2023, {advice}")
+    expect run_command("families tables --to 2024")
+      == stopped(2, "can't compare 2020-2024, {advice}")
+    expect run_command("families tables --from 2022 --to 2021")
+      == stopped(2, "there are no years from 2022 to 2021")
+  })
+}
