@@ -1,0 +1,42 @@
+fn values(cells: [Text]) -> List<Text> {
+  trade = parse("year,code,value\n" + cells.map(cell => "2020,1,{cell}\n").join(""))
+  trade.figures.map(figure => value_text(figure.units, trade.places))
+}
+
+fn refusal(text: Str) -> Text {
+  _ = parse(text) catch e { return "{e.line}: {e.message}" }
+  "accepted"
+}
+
+test "values are brought to the same places, and never rounded" {
+  expect values(["12", "-0.005", ".5", "-0"]) == ["12.000", "-0.005", "0.500", "0.000"]
+  expect values(["9".repeat(60)]) == ["9".repeat(60)]
+}
+
+test "a printed value reads back" (units: Int, places: u8) {
+  exact = Integer.from_int(units)
+  expect parse_value(value_text(exact, places)) == (exact, Size(places))
+}
+
+test "columns are found by name, and rows may come in any order" {
+  trade =
+    parse("\u{feff}Partner, Value ,CODE,Year\r\n\"Korea, Rep.\", 7 ,01,2022\r\nPeru,1,01,2019\r\n")
+  expect trade.figures[0]
+    == Figure { line: 2, year: 2022, number: "01", units: Integer.from_int(7) }
+  expect trade.years == Span { first: 2019, last: 2022 }
+}
+
+test "a value that isn't a plain decimal is refused" {
+  value = each("", ".", "-", ".-5", "1e3", "1.2.3", "1,200", "1_0", "n/a")
+  expect refusal("year,code,value\n2020,1,\"{value}\"")
+    == "2: `{value}` isn't a value, such as 1200 or -3.50"
+}
+
+test "a malformed file is refused" {
+  expect refusal(each("", "year,code,value\n")) == "1: there are no figures"
+  expect refusal("year,code,value\n20,1,1") == "2: `20` isn't a year"
+  expect refusal("year,code,value\n2020,TOTAL,1") == "2: `TOTAL` isn't a code"
+  expect refusal("year,code,value\n2020,1,1,200")
+    == "2: a row has a different number of cells than the header"
+  expect refusal("year,code\n2020,1") == "2: value: there's no column with this name"
+}
