@@ -1,0 +1,85 @@
+// Adds up each family's trade, year by year.
+import big { Integer }
+import ./catalog { Catalog }
+import ./families { Families, FamilyId }
+import ./mistake { Mistake }
+import ./trade { Figure }
+
+// One year of the series.
+pub data Column { year: Int, by_family: List<Integer>, total: Integer }
+
+// Returns a column for each of the families' years.
+pub fn columns(catalog: Catalog, families: Families, figures: [Figure]) -> List<Column> {
+  claim if succeeds {
+    result.size == families.years.last - families.years.first + 1 and every at, column in result {
+      column.year == families.years.first + at and adds_up(column, figures)
+    }
+  }
+
+  var all = List<Column>()
+  for year in families.years.first..families.years.last + 1 {
+    all.push(column_for(catalog, families, figures, year))
+  }
+
+  all
+}
+
+// A year's family totals, and the total that's printed below them, are exactly that year's trade.
+pub spec fn adds_up(column: Column, figures: [Figure]) -> Bool {
+  traded = figures.sum(figure => if figure.year == column.year { figure.units.value() } else { 0 })
+  column.by_family.sum(units => units.value()) == traded and column.total.value() == traded
+}
+
+fn column_for(catalog: Catalog, families: Families, figures: [Figure], year: Int) -> Column {
+  claim if succeeds {
+    result.year == year and result.by_family.size == families.count and adds_up(result, figures)
+  }
+
+  claim if succeeds {
+    every family, units in result.by_family {
+      units.value() == share(catalog, families, figures, year, family)
+    }
+  }
+
+  claim fails == any figure in figures {
+    figure.year == year and catalog.find(figure.number, year) is none
+  }
+
+  zero = Integer.from_int(0)
+  var by_family = List.filled(families.count, zero), total = zero
+  for at, figure in figures {
+    invariant by_family.size == families.count
+    invariant adds_up(Column { year, by_family, total }, figures[..at])
+    invariant every family, units in by_family {
+      units.value() == share(catalog, families, figures[..at], year, family)
+    }
+
+    if figure.year != year { continue }
+    id = catalog.find(figure.number, year) else fail Mistake {
+      line: figure.line,
+      message: "the tables have no code {figure.number} in {year}",
+    }
+
+    home = families.of_code[id] else panic("a code in force in the families' years has a family")
+    by_family[home] = by_family[home].add(figure.units)
+    total = total.add(figure.units)
+  }
+
+  Column { year, by_family, total }
+}
+
+// A year's trade under the numbers that meant one of a family's codes in that year.
+spec fn share(
+  catalog: Catalog,
+  families: Families,
+  figures: [Figure],
+  year: Int,
+  family: Int,
+) -> Int {
+  figures.sum(figure => {
+    is_member = catalog.find(figure.number, year) is some(id)
+      and families.of_code.get(id) is some(some(home))
+      and home == family
+    if figure.year == year and is_member { figure.units.value() } else { 0 }
+  })
+}
