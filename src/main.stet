@@ -6,13 +6,15 @@ import ./families { Families }
 import ./history { History }
 import ./mistake { Mistake }
 import ./report
+import ./trade
 import ./years { Span, Year }
 
 // Finds the smallest groups of tariff codes whose trade can be compared across years.
 type Command =
-  | compare(tables: cli.File)                // only check that the old and the new reader agree
-  | links(tables: cli.File)                  // print each expanded link
+  | compare(tables: cli.File)  // only check that the old and the new reader agree
+  | links(tables: cli.File)  // print each expanded link
   | families(tables: cli.File, YearOptions)  // print the families, and the changes behind them
+  | series(tables: cli.File, trade: cli.File, YearOptions)  // print each family's yearly trade too
 
 data YearOptions {
   from: Year?,  // the first year to compare
@@ -25,11 +27,17 @@ YearOptions is cli.Cli { from as "--from YEAR", to as "--to YEAR" }
 type BadFile { name: Text, mistake: Mistake }
 type BadYears { message: Text }
 
-fn read_history(file: cli.File) -> History {
-  comparison.read_with_both(io.read_text(file.path())) catch Mistake(mistake) {
+// Passes a file's text to `read`, and adds the file's name to any Mistake.
+fn with_file<T: Owned>(
+  file: cli.File,
+  read: fn(Str) -> T fails Mistake | Disagreement | BadYears,
+) -> T {
+  read(io.read_text(file.path())) catch Mistake(mistake) {
     fail BadFile { name: file.text(), mistake }
   }
 }
+
+fn read_history(file: cli.File) -> History { with_file(file, comparison.read_with_both) }
 
 // An end that the options leave out comes from `usual`.
 fn choose_years(options: YearOptions, usual: Span) -> Span {
@@ -58,11 +66,21 @@ fn families_output(tables: cli.File, options: YearOptions) -> Text {
   report.groupings(history, families_for(history, choose_years(options, history.catalog.years)))
 }
 
+fn series_output(tables: cli.File, trade_file: cli.File, options: YearOptions) -> Text {
+  history = read_history(tables)
+  with_file(trade_file, text => {
+    traded = trade.parse(text)
+    families = families_for(history, choose_years(options, traded.years))
+    report.series_table(history, families, traded)
+  })
+}
+
 fn output_of(command: Command) -> Text {
   match command {
     :compare(tables) => report.agreement(read_history(tables))
     :links(tables) => report.links(read_history(tables))
     :families(tables, options) => families_output(tables, options)
+    :series(tables, trade_file, options) => series_output(tables, trade_file, options)
   }
 }
 

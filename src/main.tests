@@ -3,9 +3,15 @@ import server/scenarios { CommandResult, run_command, write_file }
 import ./old_reader { OldReader, Reading }
 
 const example_tables: [u8] = embed "../example/tables.txt"
+const example_trade: [u8] = embed "../example/trade.csv"
 
 fn with_tool(scene: fn()) {
-  scenarios.run(main, autostart: false, files: [("tables", example_tables)], scene)
+  scenarios.run(
+    main,
+    autostart: false,
+    files: [("tables", example_tables), ("trade", example_trade)],
+    scene,
+  )
 }
 
 fn printed(text: Str) -> CommandResult { CommandResult { stdout: "{text}\n" } }
@@ -87,5 +93,52 @@ test "the chosen years have to be in order, and have tables" with scenarios {
       == stopped(2, "can't compare 2020-2024, {advice}")
     expect run_command("families tables --from 2022 --to 2021")
       == stopped(2, "there are no years from 2022 to 2021")
+  })
+}
+
+test "series prints each family's trade, and then the groupings" with scenarios {
+  with_tool(() => {
+    expect run_command("series tables trade") == printed("""
+      family     2020     2021     2022     2023
+      F1       120.50   131.25   150.00   149.75
+      F2       300.00   340.00   355.00   365.00
+      F3        41.00    44.00     0.00    39.00
+      F4        18.00    17.00    19.00    21.00
+      F5       225.00   228.00   220.00   205.00
+      F6       900.00   960.00  1000.00  1055.00
+      F7            -        -        -    88.00
+      total   1604.50  1720.25  1744.00  1922.75
+
+      {example_families}
+      """)
+  })
+}
+
+test "series covers the figures' years, and a year with none isn't shown as zero" with scenarios {
+  with_tool(() => {
+    write_file("one", "year 2019\nopen 1\nyear 2020\nyear 2021\nyear 2022")
+    write_file("gap", "year,code,value\n2022,1,7\n2020,1,5")
+    expect run_command("series one gap") == printed("""
+      family  2020  2021  2022
+      F1         5     -     7
+      total      5     -     7
+
+      1 family for 2020-2022
+      F1: 1(2019-2022)
+      """)
+  })
+}
+
+test "trade that belongs to no family is refused, and never dropped" with scenarios {
+  with_tool(() => {
+    write_file("fax", "year,code,value\n2020,851721,5\n2022,851721,5")
+    expect run_command("series tables fax")
+      == stopped(1, "fax:3: the tables have no code 851721 in 2022")
+    write_file("late", "year,code,value\n2023,090111,5\n9999,090111,5")
+    expect run_command("series tables late") == stopped(
+      2,
+      "can't compare 2023-9999, since the tables cover 2020-2023: set --from and --to",
+    )
+    expect run_command("series tables late --to 2023").stdout.contains("total      5\n")
   })
 }

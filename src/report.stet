@@ -1,8 +1,11 @@
 // Words what the commands print.
+import unicode
 import ./catalog { Catalog, CodeId }
 import ./causes { Cause, Explanation }
 import ./families { Families, FamilyId }
 import ./history { History }
+import ./series { Column }
+import ./trade { Trade, value_text }
 
 pub fn agreement(history: History) -> Text {
   codes = history.catalog.codes.size.with_noun("code", "codes")
@@ -29,6 +32,34 @@ pub fn groupings(history: History, families: Families) -> Text {
   }
 
   text
+}
+
+// A table with a row for each family and a column for each year, and then the groupings.
+pub fn series_table(history: History, families: Families, traded: Trade) -> Text {
+  columns = series.columns(history.catalog, families, traded.figures)
+  var rows: List<List<Text>> = [["family"] + columns.map(column => "{column.year}")]
+  for family, explanation in causes.explain(history, families) {
+    rows.push(
+      [family_name(family)]
+        + columns.map(column => family_cell(traded, column, family, explanation) else "-")
+    )
+  }
+
+  rows.push(["total"] + columns.map(column => total_cell(traded, column) else "-"))
+  alignments = [unicode.Align.left] + List.filled(columns.size, unicode.Align.right)
+  "{unicode.format_table(rows, alignments)}\n{groupings(history, families)}"
+}
+
+// A 0 would say that nothing was traded, so this is none if the year has no figures at all, or the
+// family had no code that year.
+fn family_cell(traded: Trade, column: Column, family: FamilyId, explanation: Explanation) -> Text? {
+  is_in_force = explanation.members.any(code => code.years.has(column.year))
+  if not (column.has_figures and is_in_force) { return none }
+  value_text(column.by_family[family], traded.places)
+}
+
+fn total_cell(traded: Trade, column: Column) -> Text? {
+  if column.has_figures { value_text(column.total, traded.places) } else { none }
 }
 
 fn family_name(family: FamilyId) -> Text { "F{family + 1}" }

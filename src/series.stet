@@ -6,7 +6,7 @@ import ./mistake { Mistake }
 import ./trade { Figure }
 
 // One year of the series.
-pub data Column { year: Int, by_family: List<Integer>, total: Integer }
+pub data Column { year: Int, by_family: List<Integer>, total: Integer, has_figures: Bool }
 
 // Returns a column for each of the families' years.
 pub fn columns(catalog: Catalog, families: Families, figures: [Figure]) -> List<Column> {
@@ -45,11 +45,12 @@ fn column_for(catalog: Catalog, families: Families, figures: [Figure], year: Int
     figure.year == year and catalog.find(figure.number, year) is none
   }
 
+  has_figures = figures.any(figure => figure.year == year)
   zero = Integer.from_int(0)
   var by_family = List.filled(families.count, zero), total = zero
   for at, figure in figures {
     invariant by_family.size == families.count
-    invariant adds_up(Column { year, by_family, total }, figures[..at])
+    invariant adds_up(Column { year, by_family, total, has_figures }, figures[..at])
     invariant every family, units in by_family {
       units.value() == share(catalog, families, figures[..at], year, family)
     }
@@ -65,7 +66,7 @@ fn column_for(catalog: Catalog, families: Families, figures: [Figure], year: Int
     total = total.add(figure.units)
   }
 
-  Column { year, by_family, total }
+  Column { year, by_family, total, has_figures }
 }
 
 // A year's trade under the numbers that meant one of a family's codes in that year.
