@@ -14,15 +14,22 @@ type Command =
   | compare(tables: cli.File)  // only check that the old and the new reader agree
   | links(tables: cli.File)  // print each expanded link
   | families(tables: cli.File, YearOptions)  // print the families, and the changes behind them
-  | series(tables: cli.File, trade: cli.File, YearOptions)  // print each family's yearly trade too
+  | series(tables: cli.File, trade: cli.File, SeriesOptions)  // print each family's trade too
 
 data YearOptions {
   from: Year?,  // the first year to compare
   to: Year?,    // the last year to compare
 }
 
+data SeriesOptions {
+  from: Year?,  // the first year to compare
+  to: Year?,    // the last year to compare
+  csv: Bool,    // print CSV in place of a table
+}
+
 Command is cli.Cli
 YearOptions is cli.Cli { from as "--from YEAR", to as "--to YEAR" }
+SeriesOptions is cli.Cli { from as "--from YEAR", to as "--to YEAR" }
 
 type BadFile { name: Text, mistake: Mistake }
 type BadYears { message: Text }
@@ -40,9 +47,9 @@ fn with_file<T: Owned>(
 fn read_history(file: cli.File) -> History { with_file(file, comparison.read_with_both) }
 
 // An end that the options leave out comes from `usual`.
-fn choose_years(options: YearOptions, usual: Span) -> Span {
-  first = options.from else usual.first
-  last = options.to else usual.last
+fn choose_years(from: Year?, to: Year?, usual: Span) -> Span {
+  first = from else usual.first
+  last = to else usual.last
   if first > last {
     fail BadYears { message: "there are no years from {first} to {last}" }
   }
@@ -63,15 +70,20 @@ fn families_for(history: History, years: Span) -> Families {
 
 fn families_output(tables: cli.File, options: YearOptions) -> Text {
   history = read_history(tables)
-  report.groupings(history, families_for(history, choose_years(options, history.catalog.years)))
+  years = choose_years(options.from, options.to, history.catalog.years)
+  report.groupings(history, families_for(history, years))
 }
 
-fn series_output(tables: cli.File, trade_file: cli.File, options: YearOptions) -> Text {
+fn series_output(tables: cli.File, trade_file: cli.File, options: SeriesOptions) -> Text {
   history = read_history(tables)
   with_file(trade_file, text => {
     traded = trade.parse(text)
-    families = families_for(history, choose_years(options, traded.years))
-    report.series_table(history, families, traded)
+    families = families_for(history, choose_years(options.from, options.to, traded.years))
+    if options.csv {
+      report.series_csv(history, families, traded)
+    } else {
+      report.series_table(history, families, traded)
+    }
   })
 }
 

@@ -142,3 +142,15 @@ test "trade that belongs to no family is refused, and never dropped" with scenar
     expect run_command("series tables late --to 2023").stdout.contains("total      5\n")
   })
 }
+
+test "series prints CSV for the chosen years" with scenarios {
+  with_tool(() => {
+    write_file("merge", "year 2020\nopen 1 2\nyear 2021\nclose 1 2\nopen 1 3\n1 -> 3\n2 -> 3")
+    write_file("few", "year,code,value\n2019,9,1\n2020,1,2\n2020,2,3\n2021,3,6\n2021,1,8")
+    expect run_command("series merge few --from 2020 --csv") == printed("""
+      family,2020,2021,codes,changes
+      F1,5,6,1(2020) 2(2020) 3(2021),"2021 merger, line 6: 1 -> 3; 2021 merger, line 7: 2 -> 3"
+      F2,,8,1(2021),
+      """)
+  })
+}

@@ -1,4 +1,5 @@
 // Words what the commands print.
+import csv
 import unicode
 import ./catalog { Catalog, CodeId }
 import ./causes { Cause, Explanation }
@@ -48,6 +49,21 @@ pub fn series_table(history: History, families: Families, traded: Trade) -> Text
   rows.push(["total"] + columns.map(column => total_cell(traded, column) else "-"))
   alignments = [unicode.Align.left] + List.filled(columns.size, unicode.Align.right)
   "{unicode.format_table(rows, alignments)}\n{groupings(history, families)}"
+}
+
+// A row for each family, with its codes and changes. There's no row of totals, so that summing a
+// column doesn't count the trade twice.
+pub fn series_csv(history: History, families: Families, traded: Trade) -> Text {
+  columns = series.columns(history.catalog, families, traded.figures)
+  var writer = csv.Writer.for_programs(',', line_ending: :lf)
+  writer.write_row(["family"] + columns.map(column => "{column.year}") + ["codes", "changes"])
+  for family, explanation in causes.explain(history, families) {
+    cells = columns.map(column => family_cell(traded, column, family, explanation) else "")
+    changes = explanation.causes.map(cause => cause_text(history.catalog, cause)).join("; ")
+    writer.write_row([family_name(family)] + cells + [members_text(explanation), changes])
+  }
+
+  writer.take_text()
 }
 
 // A 0 would say that nothing was traded, so this is none if the year has no figures at all, or the
