@@ -4,6 +4,7 @@ This is the old module. The command replaces its reader, and checks itself again
 """
 
 import re
+from bisect import bisect_left, bisect_right
 from dataclasses import dataclass, field
 
 YEAR = re.compile(r"[1-9][0-9]{3}")
@@ -178,12 +179,13 @@ def read_links(text):
 
 def _expand_sides(sides, in_force, changing):
     """Maps the line of each of a table's left sides, or right sides, to the numbers it stands for."""
+    in_force, changing = sorted(in_force), sorted(changing)
     chosen, offers = {}, []
     for line, side in sides.items():
         matches = {}
         for pattern in side.patterns:
             matches[pattern] = _match(pattern, changing if pattern.endswith("other") else in_force, line)
-        matched = set().union(*matches.values())
+        matched = sorted(set().union(*matches.values()))
         excepted = set().union(*(_match(pattern, matched, line) for pattern in side.exceptions))
 
         chosen[line] = set()
@@ -207,11 +209,10 @@ def _expand_sides(sides, in_force, changing):
 
 
 def _match(pattern, numbers, line):
-    if NUMBER.fullmatch(pattern):
-        found = {pattern} if pattern in numbers else set()
-    else:
-        prefix = pattern.removesuffix("*").removesuffix("other")
-        found = {number for number in numbers if number.startswith(prefix)}
+    """Returns the set of numbers, from a sorted list, that a pattern matches."""
+    digits = pattern.removesuffix("*").removesuffix("other")
+    highest = digits if digits == pattern else digits + "~"  # "~" sorts after every digit.
+    found = set(numbers[bisect_left(numbers, digits) : bisect_right(numbers, highest)])
     if not found:
         raise TableError(line, f"nothing matches {pattern}")
     return found
