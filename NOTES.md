@@ -17,3 +17,22 @@
 4. A reused number doesn't inherit its earlier meaning: neither its family nor its trade.
 5. I never get a result from tables that the old and the new reader read differently.
 6. Every change that holds a family together is printed with that family.
+
+## Other rules
+- The first chosen year's own table joins nothing, since it took effect before any chosen trade.
+- The chosen years all need tables. A year can't be skipped, so that a lost table is noticed.
+- A code is any run of digits, and leading zeros count. A year has four digits.
+- A code may close or open with no link. Its family's series then ends or begins there.
+- A pattern that matches no code, an exception that matches none of its side's codes and a side that
+  ends up empty are refused as slips.
+- A family lists every rule that links its codes within the years, even if fewer would join it. A
+  rule that only links a code to itself isn't listed.
+- A rule is called a split, a merger, both or a renumbering by what its whole table does to its
+  codes. A code that stays open is taken to keep some of its own goods.
+- Families are numbered by their lowest codes, so F3 may be other goods when other years are chosen.
+- A series has 0 where a family had a code but no figure. It has `-`, or an empty cell in CSV, where
+  the family had no code or the year has no figures at all.
+- A figure in a chosen year is refused if its code wasn't in force. Figures in other years only have
+  to be well formed. Values may be negative.
+- Every value is printed with the most decimal places that any figure in the file has.
+- The CSV has no row of totals.

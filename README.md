@@ -1,4 +1,88 @@
 # Commodity Code Family Reader
 
 Finds the smallest groups of goods whose trade can be compared across years, though their tariff
-codes split and merge.
+codes split and merge. It replaces the reader in `legacy/change_tables.py`, and compares each code
+and each expanded link with that reader's on every run.
+
+## Running it
+Build it with `stet build`, which needs Python 3.11 and a C compiler. Keep `tmp/main.foreign` beside
+`tmp/main`.
+
+    tmp/main compare example/tables.txt     # do the two readers agree?
+    tmp/main links example/tables.txt       # each expanded link
+    tmp/main families example/tables.txt --from 2021 --to 2022
+    tmp/main series example/tables.txt example/trade.csv --csv
+    tmp/main series example/tables.txt example/trade.csv
+
+The last one prints this. Each code has the years in which it was in force, and 851721 was reused.
+
+    family     2020     2021     2022     2023
+    F1       120.50   131.25   150.00   149.75
+    F2       300.00   340.00   355.00   365.00
+    F3        41.00    44.00     0.00    39.00
+    F4        18.00    17.00    19.00    21.00
+    F5       225.00   228.00   220.00   205.00
+    F6       900.00   960.00  1000.00  1055.00
+    F7            -        -        -    88.00
+    total   1604.50  1720.25  1744.00  1922.75
+
+    7 families for 2020-2023
+    F1: 090111(2020-2023)
+    F2: 440710(2020-2021) 440711(2022-2023) 440719(2022-2023)
+      2022 split, line 17: 440710 -> 440711 440719
+    F3: 440791(2020-2023)
+    F4: 440798(2022-2023) 440799(2020-2021)
+      2022 renumbering, line 18: 440799 -> 440798
+    F5: 844332(2020-2023) 851721(2020)
+      2021 merger, line 11: 851721 -> 844332
+    F6: 851712(2020-2021) 851713(2022-2023) 851714(2022-2023)
+      2022 split, line 16: 851712 -> 851713 851714
+    F7: 851721(2023)
+
+`families` covers the tables' years and `series` the figures' years, unless you give `--from` or
+`--to`. The exit code is 1 for a mistake on a line of a file, 2 for wrong options or years or a file
+that can't be read, and 3 if the readers disagree.
+
+## Change tables
+One UTF-8 file has a table for every year, in order, as in `example/tables.txt`. The first table
+opens all the codes that there are. `#` starts a comment.
+
+| Line | Meaning |
+|-|-|
+| `year 2022` | Starts the table that takes effect as 2022 begins. It may be empty. |
+| `close 851712` | These codes end with the year before. All others carry on. |
+| `open 851713 851714` | These codes begin. A number that was closed, even in this table, is a new code. |
+| `851712 -> 851713 851714` | Links each of last year's codes on the left to each of this year's on the right. |
+
+A rule may also move goods from or to a code that stays open. Either side can have these patterns:
+
+| Pattern | Stands for |
+|-|-|
+| `8517*`, `*` | Every code with that prefix. So `85* -> 85*` joins all of 85 into one family. |
+| `85* except 8517* 852110` | The same, without the codes and wildcards after `except`. |
+| `85other`, `other` | Everything else with that prefix: the codes that close (on the left) or open (on the right), and that no rule of the table takes on that side by a code, a wildcard or an `other` with a longer prefix. |
+
+## Trade figures
+A CSV file with the columns `year`, `code` and `value`. Other columns are ignored, and rows for the
+same year and code are added up, so keep imports and exports in separate files. Values are plain
+decimals of any size, and are never rounded.
+
+## What's proved, and what's tested
+Proved:
+- Each year's family totals add up exactly to the figures that were read for that year. Each
+  family's total is the sum of the figures whose numbers were looked up as its codes, and a figure
+  whose number isn't found is refused.
+- A rule's links are exactly the pairs of the codes that were selected for its two sides.
+- Two codes in force in the chosen years share a family exactly if a chain of links within those
+  years joins them. So no link within the years leaves a family, and no family could be smaller.
+- Looking up a number in a year never gives a meaning that it had only in other years.
+
+Checked on every run: the two readers find the same codes, with the same years, and the same links.
+It's proved that this check passes only if the two lists that it's given have the same codes and
+links, and that no result is written before it passes.
+
+Only tested: parsing both kinds of file, selecting the codes that a pattern stands for, making a new
+code when a number is reused, finding every code that's in force, listing and naming the changes
+behind a family, printing, and all of the Python. The tests run both readers on random tables, and
+the built program on 10,000 codes a year for 35 years with a million figures. That run takes about
+2.5 seconds and 200 MB. A rule that expands to a million links takes about 10 seconds and 400 MB.
