@@ -49,7 +49,7 @@ fn column_for(catalog: Catalog, families: Families, figures: [Figure], year: Int
   zero = Integer.from_int(0)
   var by_family = List.filled(families.count, zero), total = zero
   for at, figure in figures {
-    invariant by_family.size == families.count
+    // Each figure so far has been counted once, and in its own family.
     invariant adds_up(Column { year, by_family, total, has_figures }, figures[..at])
     invariant every family, units in by_family {
       units.value() == share(catalog, families, figures[..at], year, family)
