@@ -16,6 +16,19 @@ pub fn columns(catalog: Catalog, families: Families, figures: [Figure]) -> List<
     }
   }
 
+  claim if succeeds {
+    every column in result {
+      every family, units in column.by_family {
+        units.value() == share(catalog, families, figures, column.year, family)
+      }
+    }
+  }
+
+  claim fails == any figure in figures {
+    families.years.first <= figure.year <= families.years.last
+      and catalog.find(figure.number, figure.year) is none
+  }
+
   var all = List<Column>()
   for year in families.years.first..families.years.last + 1 {
     all.push(column_for(catalog, families, figures, year))
