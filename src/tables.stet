@@ -35,8 +35,13 @@ pub fn Pattern.covers(self, number: Str) -> Bool {
 
 const spaces = ascii_set(" \t\r")
 
-// Returns one table or more, for consecutive years.
+pub spec fn are_consecutive(tables: [Table]) -> Bool {
+  every at, current in tables { current.year == tables[0].year + at }
+}
+
 pub fn parse(text: Str) -> List<Table> {
+  claim if succeeds { not result.is_empty() and are_consecutive(result) }
+
   var tables = List<Table>()
   for index, content in text.trim_prefix("\u{feff}").lines() {
     line = index + 1
