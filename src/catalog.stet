@@ -1,7 +1,9 @@
 // Works out which codes there have been, and when each was in force.
 import ./mistake { Mistake }
-import ./tables { Number, Table, are_consecutive }
+import ./tables { Entry, Number, Table, are_consecutive }
 import ./years { Span }
+
+part proofs/catalog
 
 // One meaning of a number. A number that's closed and opened again has a Code for each time.
 pub data Code { number: Number, years: Span }
@@ -29,39 +31,82 @@ pub spec fn meanings_are_apart(codes: [Code]) -> Bool {
   }
 }
 
+// Each opening of a number makes a code, which lasts until a table next closes that number.
+pub spec fn Catalog.is_made_from(self, tables: [Table]) -> Bool {
+  tables.first()?.year == @years.first
+    and tables.last()?.year == @years.last
+    and (every current in tables { have_codes(current.opened, current.year, @codes) })
+    and every code in @codes {
+      is_unbroken(code, tables)
+        and (code.years.last == @years.last or closes(tables, code.number, code.years.last + 1))
+    }
+}
+
+spec fn have_codes(opened: [Entry], year: Int, codes: [Code]) -> Bool {
+  every entry in opened {
+    any code in codes { code.number == entry.number and code.years.first == year }
+  }
+}
+
+// The table for a code's first year opens its number, and none for its later years closes it.
+spec fn is_unbroken(code: Code, tables: [Table]) -> Bool {
+  opens(tables, code.number, code.years.first)
+    and every year in code.years.first + 1..=code.years.last {
+      not closes(tables, code.number, year)
+    }
+}
+
+spec fn opens(tables: [Table], number: Str, year: Int) -> Bool {
+  any current in tables { current.year == year and names(current.opened, number) }
+}
+
+spec fn closes(tables: [Table], number: Str, year: Int) -> Bool {
+  any current in tables { current.year == year and names(current.closed, number) }
+}
+
+spec fn names(entries: [Entry], number: Str) -> Bool {
+  any entry in entries { entry.number == number }
+}
+
 pub fn Catalog.new(tables: [Table]) -> Catalog {
   require not tables.is_empty()
   proved require are_consecutive(tables)
 
+  claim if succeeds { result.is_made_from(tables) }
+
   years = Span { first: tables[0].year, last: tables[tables.size - 1].year }
   var codes = List<Code>(), in_force = Map<Text, Size>()
   for index, current in tables {
-    invariant meanings_are_apart(codes) and points_to_newest(in_force, codes)
-    invariant is_up_to(years.first + index - 1, in_force, codes)
+    invariant are_right_so_far(codes, in_force, tables, index)
+    invariant are_up_to(codes, in_force, years.first + index - 1)
 
-    for entry in current.closed {
+    for done, entry in current.closed {
+      invariant are_right_so_far(codes, in_force, tables, index)
+      invariant every _, at in in_force { codes[at].years.last == current.year - 1 }
+      invariant every closed in current.closed[..done] { not in_force.has(closed.number) }
+
       _ = in_force.swap_remove(entry.number) else fail Mistake {
         line: entry.line,
         message: "{entry.number} isn't open, so it can't close",
       }
     }
 
+    prove every number, _ in in_force { not closes(tables, number, current.year) }
     for _, at in in_force {
-      invariant meanings_are_apart(codes) and points_to_newest(in_force, codes)
+      invariant are_right_so_far(codes, in_force, tables, index)
+      invariant every _, id in in_force { codes[id].years.last >= current.year - 1 }
       invariant every id, code in codes {
-        if in_force.get(code.number) == id and not _rest.has(code.number) {
-          code.years.last == current.year
-        } else {
-          code.years.last < current.year
-        }
+        is_done = in_force.get(code.number) == id and not _rest.has(code.number)
+        if is_done { code.years.last == current.year } else { code.years.last < current.year }
       }
 
       codes[at].years.last = current.year
     }
 
-    for entry in current.opened {
-      invariant meanings_are_apart(codes) and points_to_newest(in_force, codes)
-      invariant is_up_to(current.year, in_force, codes)
+    for done, entry in current.opened {
+      invariant are_right_so_far(codes, in_force, tables, index)
+      invariant are_up_to(codes, in_force, current.year)
+      invariant have_codes(current.opened[..done], current.year, codes)
 
       if in_force.has(entry.number) {
         fail Mistake { line: entry.line, message: "{entry.number} is already open" }
@@ -77,21 +122,6 @@ pub fn Catalog.new(tables: [Table]) -> Catalog {
 
   codes.sort_by(code => code.number[..])
   Catalog { years, codes }
-}
-
-spec fn points_to_newest(in_force: Map<Text, Size>, codes: [Code]) -> Bool {
-  every number, at in in_force {
-    at < codes.size
-      and codes[at].number == number
-      and every later in at + 1..codes.size { codes[later].number != number }
-  }
-}
-
-// The codes in force reach as far as this year, and the others end before it.
-spec fn is_up_to(year: Int, in_force: Map<Text, Size>, codes: [Code]) -> Bool {
-  every id, code in codes {
-    if in_force.get(code.number) == id { code.years.last == year } else { code.years.last < year }
-  }
 }
 
 // Returns what a number meant in a year, or none if it wasn't in force.
