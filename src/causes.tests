@@ -30,7 +30,7 @@ test "a family's causes are enough to join it, and touch no other family" (seed:
   codes = read.catalog.codes
   years = Span { first: 2021, last: 2023 }
   for family in explained(read, years) {
-    links = History { ..read, changes: family.causes.map(cause => cause.change) }.links()
+    links = family.causes.flat_map(cause => cause.change.links())
     for link in links {
       expect link.year is 2022 | 2023
       expect family.members.has(codes[link.source]) and family.members.has(codes[link.target])

@@ -1,7 +1,7 @@
 // The new reader, which turns change tables into codes and the links between them.
-import ./catalog { Catalog, CodeId }
-import ./selection
-import ./tables
+import ./catalog { Catalog, Code, CodeId }
+import ./selection { is_selection }
+import ./tables { Rule, Table }
 import ./years { Year }
 
 // A rule, with the codes that its patterns stand for.
@@ -10,16 +10,69 @@ pub data Change { year: Year, line: Int, sources: List<CodeId>, targets: List<Co
 // Goods that were under `source` in the year before `year` are under `target` in `year`.
 pub data Link { year: Year, line: Int, source: CodeId, target: CodeId }
 
-pub data History { catalog: Catalog, changes: List<Change> }
+pub type History { pub readonly catalog: Catalog, pub readonly changes: List<Change> }
+  // A change leads from codes that were in force the year before to codes in force in its own year.
+  claim every change in @changes {
+    are_in_force(change.sources, @catalog.codes, change.year - 1)
+      and are_in_force(change.targets, @catalog.codes, change.year)
+  }
+
+spec fn are_in_force(ids: [CodeId], codes: [Code], year: Int) -> Bool {
+  ids.size > 0 and every id in ids {
+    id < codes.size and codes[id].years.first <= year <= codes[id].years.last
+  }
+}
+
+// Whether this is what some tables say: their codes, each of their rules, and no others.
+pub spec fn History.is_made_from(self, all: [Table]) -> Bool {
+  @catalog.is_made_from(all)
+    and (every current in all {
+      are_expanded(current.rules, current, @changes, @catalog.codes)
+    })
+    and come_from_rules(@changes, all, @catalog.codes)
+}
+
+spec fn are_expanded(rules: [Rule], current: Table, changes: [Change], codes: [Code]) -> Bool {
+  every rule in rules {
+    any change in changes { expands(change, rule, current, codes) }
+  }
+}
+
+spec fn come_from_rules(changes: [Change], all: [Table], codes: [Code]) -> Bool {
+  every change in changes {
+    any current in all {
+      any rule in current.rules { expands(change, rule, current, codes) }
+    }
+  }
+}
+
+spec fn expands(change: Change, rule: Rule, current: Table, codes: [Code]) -> Bool {
+  change.year == current.year
+    and change.line == rule.line
+    and is_selection(change.sources, codes, current, rule, :source)
+    and is_selection(change.targets, codes, current, rule, :target)
+}
 
 pub fn read(text: Str) -> History {
+  claim if succeeds { tables.parse(text) returns all and result.is_made_from(all) }
+
   all = tables.parse(text)
   catalog = Catalog.new(all)
   var changes = List<Change>()
-  for current in all {
+  for index, current in all {
+    invariant come_from_rules(changes, all, catalog.codes)
+    invariant every done in all[..index] { are_expanded(done.rules, done, changes, catalog.codes) }
+
     sources = selection.select(catalog, current, :source)
     targets = selection.select(catalog, current, :target)
     for at, rule in current.rules {
+      invariant come_from_rules(changes, all, catalog.codes)
+      invariant every done in all[..index] {
+        are_expanded(done.rules, done, changes, catalog.codes)
+      }
+
+      invariant are_expanded(current.rules[..at], current, changes, catalog.codes)
+
       changes.push(Change {
         year: current.year,
         line: rule.line,
@@ -43,7 +96,11 @@ pub fn History.links(self) -> List<Link> {
     }
   }
 
-  @changes.flat_map(change => change.sources.flat_map(source => {
-    change.targets.map(target => Link { year: change.year, line: change.line, source, target })
-  }))
+  @changes.flat_map(change => change.links())
+}
+
+pub fn Change.links(self) -> List<Link> {
+  @sources.flat_map(source => {
+    @targets.map(target => Link { year: @year, line: @line, source, target })
+  })
 }
