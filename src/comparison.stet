@@ -1,5 +1,6 @@
 // Reads change tables with both readers, and compares each code and each expanded link.
-import ./history { History }
+import ./catalog { Code }
+import ./history { History, Link }
 import ./mistake { Mistake }
 import ./old_reader { FullLink, OldReader, Reading }
 
@@ -7,6 +8,14 @@ pub data Disagreement { differences: List<Text> }
 
 // Fails with a Mistake if both readers refuse the tables, and with a Disagreement if they differ.
 pub fn read_with_both(text: Str) -> History {
+  // The result is the new reader's, and the old reader found the same in the same text.
+  claim if succeeds { identical(result, history.read(text)) }
+  claim if succeeds {
+    any OldReader.read(asked) returned reading {
+      asked == text and agrees(reading, result.catalog.codes, result.links())
+    }
+  }
+
   new_history = history.read(text) catch Mistake(mistake) {
     _ = OldReader.read(text) catch _ { fail mistake }
     fail refused_only_by("new", mistake)
@@ -15,6 +24,25 @@ pub fn read_with_both(text: Str) -> History {
   old_reading = OldReader.read(text) catch mistake { fail refused_only_by("old", mistake) }
   check_same(old_reading, reading_of(new_history))
   new_history
+}
+
+// Whether a reading has just these codes, and just these links between them.
+spec fn agrees(reading: Reading, codes: [Code], links: [Link]) -> Bool {
+  (every code in codes { reading.codes.has(code) })
+    and (every code in reading.codes { codes.has(code) })
+    and (every link in links {
+      any full in reading.links { is_same(full, link, codes) }
+    })
+    and every full in reading.links {
+      any link in links { is_same(full, link, codes) }
+    }
+}
+
+spec fn is_same(full: FullLink, link: Link, codes: [Code]) -> Bool {
+  full.year == link.year
+    and full.line == link.line
+    and codes.get(link.source) == full.source
+    and codes.get(link.target) == full.target
 }
 
 fn refused_only_by(reader: Str, mistake: Mistake) -> Disagreement {

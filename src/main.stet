@@ -99,6 +99,12 @@ fn output_of(command: Command) -> Text {
 fn main() -> u8 {
   // No result is printed unless the two readers agreed.
   claim before io.write_stdout(_) { comparison.check_same returned _ }
+  claim before io.write_stdout(_) { comparison.read_with_both returned _ }
+  claim never uses Stdout except [io.write_stdout, cli.read, cli.report]
+
+  // Only history.read makes a History, so any that's printed is the one that they agreed on.
+  claim never uses history.read except [comparison.read_with_both]
+  claim comparison.read_with_both.calls.size <= 1
 
   command = cli.read<Command>("code-families") catch e { return cli.report(e) }
   io.write_stdout(output_of(command)) catch e {

@@ -44,10 +44,13 @@ test "tables that are wrong or can't be read give no result" with scenarios {
 }
 
 test "a disagreement gives no result" with scenarios {
+  command =
+    each("compare one", "links one", "families one", "series one few", "series one few --csv")
   with_tool(() => {
     write_file("one", "year 2020\nopen 1")
+    write_file("few", "year,code,value\n2020,1,5")
     OldReader.read.answer_next(Reading { codes: [], links: [] })
-    expect run_command("links one") == CommandResult {
+    expect run_command(command) == CommandResult {
       exit_code: 3,
       stderr: "only the new reader has the code 1(2020)\ncode-families: the old and the new reader disagree\n",
     }
