@@ -1,6 +1,6 @@
 // Finds the changes that forced each family together.
 import ./catalog { Code, CodeId }
-import ./families { Families }
+import ./families { Families, change_is_in_one_family }
 import ./history { Change, History }
 
 pub table Kind | label: Str {
@@ -22,21 +22,67 @@ table kind_of(splits: Bool, merges: Bool) -> Kind {
 
 // Returns an explanation for each family, in order.
 pub fn explain(history: History, families: Families) -> List<Explanation> {
+  proved require families.are_of(history)
+
+  claim result.size == families.count
+  claim every family, explanation in result {
+    explanation.members
+      == range_list(0, history.catalog.codes.size)
+        .filter(id => is_in(families, id, family))
+        .map(id => history.catalog.codes[id])
+  }
+
+  // A family lists just the changes that hold it together, once each and in the tables' order.
+  claim every family, explanation in result {
+    explanation.causes.map(cause => cause.change)
+      == history.changes.filter(change => holds_together(change, families, family))
+  }
+
   var explanations = List.filled(families.count, Explanation {})
   for id, code in history.catalog.codes {
     if families.of_code[id] is some(family) { explanations[family].members.push(code) }
   }
 
   flows = Flows.new(history)
-  for change in history.changes {
+  for at, change in history.changes {
+    invariant every family, explanation in explanations {
+      explanation.causes.map(cause => cause.change)
+        == history.changes[..at].filter(done => holds_together(done, families, family))
+    }
+
     joins_nothing = change.sources.size == 1 and change.sources == change.targets
     if joins_nothing or not families.years.crosses_into(change.year) { continue }
+
+    // So the panic below is never reached.
+    proof change_is_in_one_family(history, families, change)
+    prove families.of_code[change.sources[0]] is not none
+    prove families.of_code[change.sources[0]] == families.of_code[change.targets[0]]
     family =
       families.of_code[change.sources[0]] else panic("a change's codes are in force in its years")
+    prove holds_together(change, families, family)
+    prove every other in 0..families.count {
+      holds_together(change, families, other) == (other == family)
+    }
+
     explanations[family].causes.push(Cause { kind: flows.kind(change), change })
   }
 
   explanations
+}
+
+// Whether a change between two of the chosen years links two different codes, and touches a family.
+spec fn holds_together(change: Change, families: Families, family: Int) -> Bool {
+  families.years.first <= change.year - 1
+    and change.year <= families.years.last
+    and (any source in change.sources {
+      any target in change.targets { source != target }
+    })
+    and ((any id in change.sources { is_in(families, id, family) })
+      or any id in change.targets { is_in(families, id, family) })
+}
+
+spec fn is_in(families: Families, id: Int, family: Int) -> Bool {
+  families.of_code.get(id) is some(some(home)) and home == family
 }
 
 // Where each code's goods went in a year, and where they came from. It takes a whole table to tell,

@@ -1,7 +1,7 @@
 // Joins codes into the smallest groups whose trade can be compared over some years.
 import graph { UnionFind }
 import ./catalog { Code, CodeId }
-import ./history { Link }
+import ./history { Change, History, Link }
 import ./years { Span }
 
 // Families are numbered from 0, in the order of their first codes.
@@ -11,24 +11,36 @@ pub type Families {
   pub readonly years: Span,
   pub readonly count: Size,
   pub readonly of_code: List<FamilyId?>,  // none for a code that's in force only in other years
+  codes: ProofOnly<List<Code>>,
+  links: ProofOnly<List<Link>>,
 }
-
-pub fn Families.new(codes: [Code], links: [Link], years: Span) -> Families {
-  claim result.years == years and result.of_code.size == codes.size
-
   // The codes that have a family are those in force in any of the years.
-  claim every id, code in codes {
-    (result.of_code[id] is none) == (code.years.last < years.first or code.years.first > years.last)
+  claim @of_code.size == @codes.size and every id, code in @codes {
+    (@of_code[id] is none) == (code.years.last < @years.first or code.years.first > @years.last)
   }
-
   // Two of them share one exactly if a chain of links within the years joins them.
-  claim every a in 0..codes.size {
-    every b in 0..codes.size {
-      if result.of_code[a] is some(one) and result.of_code[b] is some(other) {
-        (one == other) == are_joined(links, years, a, b)
+  claim every a in 0..@of_code.size {
+    every b in 0..@of_code.size {
+      if @of_code[a] is some(one) and @of_code[b] is some(other) {
+        (one == other) == are_joined(@links, @years, a, b)
       }
     }
   }
+  // Every family is counted, and none is empty.
+  claim every home in @of_code {
+    if home is some(family) { family < @count }
+  }
+  claim every family in 0..@count {
+    any home in @of_code { home == family }
+  }
+
+// Whether these families were made from a history's own codes, and from just its links.
+pub spec fn Families.are_of(self, history: History) -> Bool {
+  @codes == history.catalog.codes and history.has_just(@links)
+}
+
+pub fn Families.new(codes: [Code], links: [Link], years: Span) -> Families {
+  claim result.years == years and result.codes == codes and result.links == links
 
   roots = roots_of(codes.size, links, years)
   var family_of_root = Map<CodeId, FamilyId>(), of_code = List<FamilyId?>()
@@ -49,7 +61,13 @@ pub fn Families.new(codes: [Code], links: [Link], years: Span) -> Families {
     }
   }
 
-  Families { years, count: family_of_root.size, of_code }
+  Families {
+    years,
+    count: family_of_root.size,
+    of_code,
+    codes: proof_only(codes),
+    links: proof_only(links),
+  }
 }
 
 // Returns, for each code, the first code that it's joined to.
@@ -96,6 +114,21 @@ pub proof fn goods_stay_in_their_family(links: [Link], years: Span) {
   }
 
   if links.size > 0 { goods_stay_in_their_family(links[..links.size - 1], years) }
+}
+
+// All the codes of a split or a merger within the years have a family, and it's the same one.
+pub proof fn change_is_in_one_family(history: History, families: Families, change: Change) {
+  require families.are_of(history) and history.changes.has(change)
+  require families.years.first <= change.year - 1 and change.year <= families.years.last
+
+  claim every source in change.sources {
+    every target in change.targets {
+      families.of_code[source] is not none and families.of_code[source] == families.of_code[target]
+    }
+  } by {
+    goods_stay_in_their_family(families.links, families.years)
+    prove families.links.has(Link { year: change.year, line: change.line, source, target })
+  }
 }
 
 // No family could be smaller: if no goods enter or leave some group of codes, then no family is

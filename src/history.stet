@@ -17,8 +17,9 @@ pub type History { pub readonly catalog: Catalog, pub readonly changes: List<Cha
       and are_in_force(change.targets, @catalog.codes, change.year)
   }
 
+// One code or more, in order and once each.
 spec fn are_in_force(ids: [CodeId], codes: [Code], year: Int) -> Bool {
-  ids.size > 0 and every id in ids {
+  ids.size > 0 and (every at in 1..ids.size { ids[at - 1] < ids[at] }) and every id in ids {
     id < codes.size and codes[id].years.first <= year <= codes[id].years.last
   }
 }
@@ -85,18 +86,22 @@ pub fn read(text: Str) -> History {
   History { catalog, changes }
 }
 
-// A change links each of its sources to each of its targets.
 pub fn History.links(self) -> List<Link> {
-  claim every link: Link {
-    result.has(link) == any change in @changes {
+  claim @has_just(result)
+
+  @changes.flat_map(change => change.links())
+}
+
+// A change links each of its sources to each of its targets, and there are no other links.
+pub spec fn History.has_just(self, links: [Link]) -> Bool {
+  every link: Link {
+    links.has(link) == any change in @changes {
       link.year == change.year
         and link.line == change.line
         and change.sources.has(link.source)
         and change.targets.has(link.target)
     }
   }
-
-  @changes.flat_map(change => change.links())
 }
 
 pub fn Change.links(self) -> List<Link> {

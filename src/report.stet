@@ -26,6 +26,8 @@ pub fn links(history: History) -> Text {
 
 // Lists each family's codes, with the changes that joined them below.
 pub fn groupings(history: History, families: Families) -> Text {
+  proved require families.are_of(history)
+
   var text = "{families.count.with_noun("family", "families")} for {families.years}\n"
   for family, explanation in causes.explain(history, families) {
     text.add("{family_name(family)}: {members_text(explanation)}\n")
@@ -37,6 +39,8 @@ pub fn groupings(history: History, families: Families) -> Text {
 
 // A table with a row for each family and a column for each year, and then the groupings.
 pub fn series_table(history: History, families: Families, traded: Trade) -> Text {
+  proved require families.are_of(history)
+
   columns = series.columns(history.catalog, families, traded.figures)
   var rows: List<List<Text>> = [["family"] + columns.map(column => "{column.year}")]
   for family, explanation in causes.explain(history, families) {
@@ -54,6 +58,8 @@ pub fn series_table(history: History, families: Families, traded: Trade) -> Text
 // A row for each family, with its codes and changes. There's no row of totals, so that summing a
 // column doesn't count the trade twice.
 pub fn series_csv(history: History, families: Families, traded: Trade) -> Text {
+  proved require families.are_of(history)
+
   columns = series.columns(history.catalog, families, traded.figures)
   var writer = csv.Writer.for_programs(',', line_ending: :lf)
   writer.write_row(["family"] + columns.map(column => "{column.year}") + ["codes", "changes"])
