@@ -14,6 +14,11 @@ test "a mistake that both find is told in the new reader's words" {
   expect read_with_both("") fails Mistake { line: 1, message: "there are no tables" }
 }
 
+test "both readers skip one byte-order mark, and refuse a second" {
+  expect read_with_both("\u{feff}{split}").changes.size == 1
+  expect read_with_both("\u{feff}\u{feff}{split}") fails Mistake { line: 1, .. }
+}
+
 test "a link to another meaning of the same number is a difference" {
   var reading = OldReader.read(split)
   reading.links[1].target.years.first = 2020

@@ -43,7 +43,7 @@ pub fn parse(text: Str) -> List<Table> {
   claim if succeeds { not result.is_empty() and are_consecutive(result) }
 
   var tables = List<Table>()
-  for index, content in text.trim_prefix("\u{feff}").lines() {
+  for index, content in text.lines() {
     line = index + 1
     words = content.cut('#').0.split_in(spaces).filter(word => not word.is_empty())
     keyword = words.first() else continue
