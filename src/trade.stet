@@ -8,18 +8,55 @@ import ./years { Span, Year }
 // `units` counts in the last of the Trade's decimal places, so with two places 150 is 1.50.
 pub data Figure { line: Int, year: Year, number: Number, units: Integer }
 
-pub data Trade {
-  figures: List<Figure>,
-  years: Span,
-  places: Size,  // the most decimal places that any figure was written with
+pub type Trade {
+  pub readonly figures: List<Figure>,
+  pub readonly years: Span,
+  pub readonly places: Size,   // the most decimal places that any figure was written with
+  rows: ProofOnly<List<Row>>,  // as the CSV reader gave them
 }
+  // Each row is one figure, which is worth exactly what was written.
+  claim @figures.size == @rows.size
+    and every at, figure in @figures { is_read_from(figure, @places, @rows[at]) }
+  claim any row in @rows { places_of(row.value) == @places }
+  // The years run from the earliest figure's to the latest's.
+  claim (every figure in @figures { @years.first <= figure.year <= @years.last })
+    and (any figure in @figures { figure.year == @years.first })
+    and any figure in @figures { figure.year == @years.last }
 
 data Row { year: Text, code: Text, value: Text }
 Row is csv.Csv
 
+spec fn is_read_from(figure: Figure, places: Int, row: Row) -> Bool {
+  figure.year == value_of_digits(row.year, 10)
+    and figure.number == row.code
+    and is_worth(row.value, figure.units.value(), places)
+}
+
+// Whether a written decimal is exactly `units` in the last of `places` places.
+pub spec fn is_worth(written: [u8], units: Int, places: Int) -> Bool {
+  places_of(written) <= places
+    and digits_of(written) is some(digits)
+    and units == digits * Int(10).power(places - places_of(written))
+}
+
+// The whole number that's left when a decimal's point is taken out.
+spec fn digits_of(written: [u8]) -> Int? {
+  point = written.find('.') else return parsed_int(written)
+  parsed_int(written[..point] + written[point + 1..])
+}
+
+spec fn places_of(written: [u8]) -> Int {
+  if written.find('.') is some(point) { written.size - point - 1 } else { 0 }
+}
+
 pub fn parse(text: Str) -> Trade {
   var figures = List<Figure>(), written_places = List<Size>()
+  var rows: ProofOnly<List<Row>> = proof_only([])
   each_row(text, (line, row) => {
+    invariant figures.size == rows.size and written_places.size == rows.size
+    invariant every at, figure in figures { is_read_from(figure, written_places[at], rows[at]) }
+
+    note_row(edit rows, row)
     year = years.parse(row.year) else fail Mistake { line, message: "`{row.year}` isn't a year" }
     number = Number.of(row.code) else fail Mistake { line, message: "`{row.code}` isn't a code" }
     (units, own_places) = parse_value(row.value)
@@ -31,11 +68,32 @@ pub fn parse(text: Str) -> Trade {
   places = written_places.max() else fail Mistake { line: 1, message: "there are no figures" }
   var span = Span { first: figures[0].year, last: figures[0].year }
   for at, edit figure in figures {
-    for _ in written_places[at]..places { figure.units = figure.units.mul_int(10) }
+    invariant every id, each in figures {
+      is_read_from(each, if id < at { places } else { written_places[id] }, rows[id])
+    }
+
+    add_zeros(edit figure.units, places - written_places[at])
+    proof power_of_sum(
+      10,
+      written_places[at] - places_of(rows[at].value),
+      places - written_places[at],
+    )
     span = Span { first: min(span.first, figure.year), last: max(span.last, figure.year) }
   }
 
-  Trade { figures, years: span, places }
+  Trade { figures, years: span, places, rows }
+}
+
+fn note_row(edit rows: ProofOnly<List<Row>>, row: Row) { rows = proof_only(rows + [row]) }
+
+fn add_zeros(edit units: Integer, count: Size) {
+  claim units.value() == (old units).value() * Int(10).power(count)
+
+  for done in 0..count {
+    invariant units.value() == (old units).value() * Int(10).power(done)
+
+    units = units.mul_int(10)
+  }
 }
 
 fn each_row(text: Str, handle: fn(Int, Row) fails Mistake) {
@@ -59,6 +117,10 @@ fn each_row(text: Str, handle: fn(Int, Row) fails Mistake) {
 
 // Returns a decimal's digits as a whole number, and how many of them followed the point.
 fn parse_value(text: Str) -> (Integer, Size)? {
+  claim if result is some((units, places)) {
+    digits_of(text) == units.value() and places_of(text) == places
+  }
+
   (whole, after_point) = text.cut('.')
   fraction = after_point else ""
   if not fraction.bytes.all(byte => byte.is_digit()) { return none }
