@@ -5,6 +5,8 @@ import ./mistake { Mistake }
 import ./tables { Number }
 import ./years { Span, Year }
 
+part proofs/trade
+
 // `units` counts in the last of the Trade's decimal places, so with two places 150 is 1.50.
 pub data Figure { line: Int, year: Year, number: Number, units: Integer }
 
@@ -129,7 +131,15 @@ fn parse_value(text: Str) -> (Integer, Size)? {
 
 // Writes a number of units as a decimal.
 pub fn value_text(units: Integer, places: Size) -> Text {
+  claim digits_of(result) == units.value() and places_of(result) == places
+
   var text = units.abs().decimal().pad_start(places + 1, '0')
+  spec digits = text.bytes
+  spec magnitude = max(units.value(), -units.value())
+  proof padded_digits_read_back(magnitude, places + 1)
+  prove digits == zero_padded(magnitude, places + 1)
+  proof point_reads_back(digits, places)
   if places > 0 { text.insert(text.size - places, ".") }
+  prove text == with_point(digits, places)
   if units.negative { "-{text}" } else { text }
 }
