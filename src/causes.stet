@@ -28,7 +28,7 @@ pub fn explain(history: History, families: Families) -> List<Explanation> {
   claim every family, explanation in result {
     explanation.members
       == range_list(0, history.catalog.codes.size)
-        .filter(id => is_in(families, id, family))
+        .filter(id => families.has_member(family, id))
         .map(id => history.catalog.codes[id])
   }
 
@@ -77,12 +77,8 @@ spec fn holds_together(change: Change, families: Families, family: Int) -> Bool 
     and (any source in change.sources {
       any target in change.targets { source != target }
     })
-    and ((any id in change.sources { is_in(families, id, family) })
-      or any id in change.targets { is_in(families, id, family) })
-}
-
-spec fn is_in(families: Families, id: Int, family: Int) -> Bool {
-  families.of_code.get(id) is some(some(home)) and home == family
+    and ((any id in change.sources { families.has_member(family, id) })
+      or any id in change.targets { families.has_member(family, id) })
 }
 
 // Where each code's goods went in a year, and where they came from. It takes a whole table to tell,

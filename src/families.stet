@@ -11,7 +11,7 @@ pub type Families {
   pub readonly years: Span,
   pub readonly count: Size,
   pub readonly of_code: List<FamilyId?>,  // none for a code that's in force only in other years
-  codes: ProofOnly<List<Code>>,
+  pub readonly codes: ProofOnly<List<Code>>,
   links: ProofOnly<List<Link>>,
 }
   // The codes that have a family are those in force in any of the years.
@@ -37,6 +37,10 @@ pub type Families {
 // Whether these families were made from a history's own codes, and from just its links.
 pub spec fn Families.are_of(self, history: History) -> Bool {
   @codes == history.catalog.codes and history.has_just(@links)
+}
+
+pub spec fn Families.has_member(self, family: Int, id: Int) -> Bool {
+  @of_code.get(id) is some(some(home)) and home == family
 }
 
 pub fn Families.new(codes: [Code], links: [Link], years: Span) -> Families {

@@ -6,7 +6,7 @@ import ./causes { Cause, Explanation }
 import ./families { Families, FamilyId }
 import ./history { History }
 import ./series { Column }
-import ./trade { Trade, value_text }
+import ./trade { Trade, is_worth, value_text }
 
 pub fn agreement(history: History) -> Text {
   codes = history.catalog.codes.size.with_noun("code", "codes")
@@ -75,13 +75,29 @@ pub fn series_csv(history: History, families: Families, traded: Trade) -> Text {
 // A 0 would say that nothing was traded, so this is none if the year has no figures at all, or the
 // family had no code that year.
 fn family_cell(traded: Trade, column: Column, family: FamilyId, explanation: Explanation) -> Text? {
+  proved require family < column.by_family.size
+  proved require if column.by_family[family].value() != 0 {
+    column.has_figures and any code in explanation.members { code.years.has(column.year) }
+  }
+
+  claim shows(result, column.by_family[family].value(), traded.places)
+
   is_in_force = explanation.members.any(code => code.years.has(column.year))
   if not (column.has_figures and is_in_force) { return none }
   value_text(column.by_family[family], traded.places)
 }
 
 fn total_cell(traded: Trade, column: Column) -> Text? {
+  proved require column.has_figures or column.total.value() == 0
+
+  claim shows(result, column.total.value(), traded.places)
+
   if column.has_figures { value_text(column.total, traded.places) } else { none }
+}
+
+// A cell has the exact amount, and a blank one never hides any trade.
+spec fn shows(cell: Text?, units: Int, places: Int) -> Bool {
+  if cell is some(text) { is_worth(text, units, places) } else { units == 0 }
 }
 
 fn family_name(family: FamilyId) -> Text { "F{family + 1}" }

@@ -10,6 +10,8 @@ pub data Column { year: Int, by_family: List<Integer>, total: Integer, has_figur
 
 // Returns a column for each of the families' years.
 pub fn columns(catalog: Catalog, families: Families, figures: [Figure]) -> List<Column> {
+  proved require families.codes == catalog.codes
+
   claim if succeeds {
     result.size == families.years.last - families.years.first + 1 and every at, column in result {
       column.year == families.years.first + at and adds_up(column, figures)
@@ -21,6 +23,12 @@ pub fn columns(catalog: Catalog, families: Families, figures: [Figure]) -> List<
       every family, units in column.by_family {
         units.value() == share(catalog, families, figures, column.year, family)
       }
+    }
+  }
+
+  claim if succeeds {
+    every column in result {
+      column.by_family.size == families.count and has_no_stray_trade(column, families, figures)
     }
   }
 
@@ -43,7 +51,22 @@ pub spec fn adds_up(column: Column, figures: [Figure]) -> Bool {
   column.by_family.sum(units => units.value()) == traded and column.total.value() == traded
 }
 
+// A family has trade only in a year that has figures, and in which one of its codes was in force.
+spec fn has_no_stray_trade(column: Column, families: Families, figures: [Figure]) -> Bool {
+  column.has_figures == (any figure in figures { figure.year == column.year })
+    and every family, units in column.by_family {
+      if units.value() != 0 {
+        column.has_figures and any id, code in families.codes {
+          families.has_member(family, id) and code.years.first <= column.year <= code.years.last
+        }
+      }
+    }
+}
+
 fn column_for(catalog: Catalog, families: Families, figures: [Figure], year: Int) -> Column {
+  proved require families.codes == catalog.codes and families.years.has(year)
+
+  claim if succeeds { has_no_stray_trade(result, families, figures) }
   claim if succeeds {
     result.year == year and result.by_family.size == families.count and adds_up(result, figures)
   }
@@ -74,6 +97,8 @@ fn column_for(catalog: Catalog, families: Families, figures: [Figure], year: Int
       message: "the tables have no code {figure.number} in {year}",
     }
 
+    // So the panic below is never reached.
+    prove families.of_code[id] is not none
     home = families.of_code[id] else panic("a code in force in the families' years has a family")
     by_family[home] = by_family[home].add(figure.units)
     total = total.add(figure.units)
