@@ -150,3 +150,18 @@ pub proof fn families_are_smallest(links: [Link], years: Span, group: [Int]) {
 
   if links.size > 0 { families_are_smallest(links[..links.size - 1], years, group) }
 }
+
+// A code that no change within the years names is alone in its family, even if its number is
+// reused.
+pub proof fn unlinked_code_is_alone(history: History, families: Families, id: CodeId) {
+  require families.are_of(history) and families.of_code.get(id) is some(some(_))
+  require every change in history.changes {
+    if change.sources.has(id) or change.targets.has(id) {
+      change.year - 1 < families.years.first or change.year > families.years.last
+    }
+  }
+
+  claim every other, home in families.of_code { home != families.of_code[id] or other == id }
+
+  families_are_smallest(families.links, families.years, [id])
+}
