@@ -1,0 +1,78 @@
+import decimal
+import random
+import ./old_reader { OldReader }
+import ./samples
+import ./years { Span }
+
+// A row of trade, under a code as the reports print it, such as `11(2020-2022)`.
+data Sale { year: Int, code: Text, number: Text, cents: Int }
+
+// Trades at random under the old reader's codes, in no order, and not at all in one of the years.
+fn random_sales(seed: u64, tables: Str) -> List<Sale> {
+  var rng = random.new(seed), sales = List<Sale>()
+  quiet_year = 2020 + rng.below(5)
+  for code in OldReader.read(tables).codes {
+    for year in code.years.first..=code.years.last {
+      if year == quiet_year { continue }
+      for _ in 0..rng.below(3) {
+        cents = (rng.below(40) - 10) * Int(10).pow(rng.below(3))
+        sales.push(Sale { year, code: "{code}", number: code.number, cents })
+      }
+    }
+  }
+
+  rng.shuffle(edit sales)
+  sales
+}
+
+// The row for 2019 is outside the chosen years, and brings every value to two places.
+fn trade_of(sales: [Sale]) -> Trade {
+  rows = sales.map(sale => {
+    "{sale.year},{sale.number},{decimal.text(sale.cents, 2).without_trailing_zeros()}\n"
+  })
+
+  trade.parse("year,code,value\n{rows.join("")}2019,9,0.01")
+}
+
+// What a reader would work out by hand, from the figures and a family's printed codes.
+fn cell_by_hand(sales: [Sale], codes: [Str], year: Int) -> Text? {
+  of_year = sales.filter(sale => sale.year == year)
+  if of_year.is_empty() or not codes.any(code => was_in_force(code, year)) { return none }
+  decimal.text(of_year.sum(sale => if codes.has(sale.code) { sale.cents } else { 0 }), 2)
+}
+
+fn was_in_force(code: Str, year: Int) -> Bool {
+  (first, last) = (code.cut('(').1 else "").trim_suffix(")").cut('-')
+  first <= "{year}" and "{year}" <= (last else first)
+}
+
+type SampleYear = Int where 2020 <= it <= 2024
+
+test "both forms of a series match sums by hand" (seed: u64, one: SampleYear, other: SampleYear) {
+  tables = samples.random_tables(seed, _ => {})
+  sales = random_sales(seed, tables)
+  read = history.read(tables)
+  span = Span { first: min(one, other), last: max(one, other) }
+  chosen = List.filled_by(span.last - span.first + 1, at => span.first + at)
+  grouped = Families.new(read.catalog.codes, read.links(), span)
+  as_csv = series_csv(read, grouped, trade_of(sales))
+  as_table = series_table(read, grouped, trade_of(sales))
+  table_rows = as_table.lines().map(line => line.words().list().join(" "))
+
+  var all_codes = List<Str>()
+  for at, line in as_csv.lines()[1..] {
+    row = line.split(',').list()
+    codes = row[chosen.size + 1].words().list()
+    cells = chosen.map(year => cell_by_hand(sales, codes, year))
+    expect line.starts_with("F{at + 1},{cells.map(cell => cell else "").join(",")},")
+    expect table_rows[at + 1] == "F{at + 1} {cells.map(cell => cell else "-").join(" ")}"
+    expect table_rows.has("F{at + 1}: {codes.join(" ")}")
+    all_codes.extend(codes)
+  }
+
+  expect sales.all(
+    sale => not span.has(sale.year) or all_codes.count(code => code == sale.code) == 1
+  )
+  totals = chosen.map(year => cell_by_hand(sales, all_codes, year) else "-")
+  expect table_rows[grouped.count + 1] == "total {totals.join(" ")}"
+}
