@@ -157,3 +157,11 @@ test "series prints CSV for the chosen years" with scenarios {
       """)
   })
 }
+
+test "wrong options give no result" with scenarios {
+  command = each("series tables", "families tables --from 21", "links tables --csv")
+  with_tool(() => {
+    ran = run_command(command)
+    expect ran.exit_code == 2 and ran.stdout == "" and ran.stderr.starts_with("code-families")
+  })
+}

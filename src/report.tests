@@ -1,6 +1,6 @@
 import decimal
 import random
-import ./old_reader { OldReader }
+import ./old_reader { FullLink, OldReader }
 import ./samples
 import ./years { Span }
 
@@ -75,4 +75,62 @@ test "both forms of a series match sums by hand" (seed: u64, one: SampleYear, ot
   )
   totals = chosen.map(year => cell_by_hand(sales, all_codes, year) else "-")
   expect table_rows[grouped.count + 1] == "total {totals.join(" ")}"
+}
+
+// Words the rules that link a family's printed codes, from the old reader's links alone.
+fn changes_by_hand(all: [FullLink], codes: [Str], span: Span) -> List<Text> {
+  var changes = List<Text>()
+  for rule in all.chunks_by(link => link.line) {
+    year = rule[0].year
+    is_joining = rule.any(link => link.source != link.target and codes.has("{link.target}"))
+    if not (is_joining and span.has(year - 1) and span.has(year)) { continue }
+    sources = Set.of(rule.map(link => link.source.number)).keys().join(" ")
+    targets = Set.of(rule.map(link => link.target.number)).keys().join(" ")
+    name = name_by_hand(rule, all.filter(link => link.year == year))
+    changes.push("{year} {name}, line {rule[0].line}: {sources} -> {targets}")
+  }
+
+  changes
+}
+
+// A source splits if its goods also go elsewhere, or stay. A target merges in the same way.
+fn name_by_hand(rule: [FullLink], of_year: [FullLink]) -> Text {
+  var splits = false, merges = false
+  for link in rule {
+    if link.source != link.target {
+      if link.source.years.last >= link.year { splits = true }
+      if link.target.years.first < link.year { merges = true }
+    }
+
+    for other in of_year {
+      if other.source == link.source and other.target != link.target { splits = true }
+      if other.target == link.target and other.source != link.source { merges = true }
+    }
+  }
+
+  match (splits, merges) {
+    (false, false) => "renumbering"
+    (true, false) => "split"
+    (false, true) => "merger"
+    (true, true) => "split and merger"
+  }
+}
+
+test "a family is printed with all its changes" (seed: u64, one: SampleYear, other: SampleYear) {
+  tables = samples.random_tables(seed, _ => {})
+  old_links = OldReader.read(tables).links
+  read = history.read(tables)
+  for span in [read.catalog.years, Span { first: min(one, other), last: max(one, other) }] {
+    grouped = Families.new(read.catalog.codes, read.links(), span)
+    as_csv = series_csv(read, grouped, trade_of([]))
+    as_text = groupings(read, grouped)
+    for at, family in as_text.split_text("\nF").list()[1..] {
+      lines = family.lines()
+      codes = lines[0].words().list()[1..]
+      changes = changes_by_hand(old_links, codes, span)
+      expect lines[1..].join("\n") == changes.map(change => "  {change}").join("\n")
+      cell = if changes.is_empty() { "" } else { "\"{changes.join("; ")}\"" }
+      expect as_csv.lines()[at + 1].ends_with(",{codes.join(" ")},{cell}")
+    }
+  }
 }
