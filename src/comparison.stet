@@ -9,7 +9,10 @@ pub data Disagreement { differences: List<Text> }
 // Fails with a Mistake if both readers refuse the tables, and with a Disagreement if they differ.
 pub fn read_with_both(text: Str) -> History {
   // The result is the new reader's, and the old reader found the same in the same text.
-  claim if succeeds { identical(result, history.read(text)) }
+  claim if succeeds {
+    any history.read(asked) returned read { asked == text and identical(result, read) }
+  }
+
   claim if succeeds {
     any OldReader.read(asked) returned reading {
       asked == text and agrees(reading, result.catalog.codes, result.links())
