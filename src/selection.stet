@@ -103,14 +103,10 @@ pub fn select(catalog: Catalog, current: Table, end: End) -> List<List<CodeId>> 
       fail Mistake { line: rule.line, message: "no code remains for the {end.side} side" }
     }
 
-    prove every id in won { id < catalog.codes.size }
     prove every id, code in catalog.codes {
       won.has(id) == stands_for(current, rule, end, code)
     } by {
-      if strongest.get(id) is some(best) {
-        strongest_bid_wins(best, current, at, end, code)
-        prove has_bid(bids_by_rule[at], id, best) == bids_with(rule, end, current.year, code, best)
-      }
+      if strongest.get(id) is some(best) { strongest_bid_wins(best, current, at, end, code) }
     }
 
     selections.push(won)

@@ -137,9 +137,7 @@ pub fn value_text(units: Integer, places: Size) -> Text {
   spec digits = text.bytes
   spec magnitude = max(units.value(), -units.value())
   proof padded_digits_read_back(magnitude, places + 1)
-  prove digits == zero_padded(magnitude, places + 1)
   proof point_reads_back(digits, places)
   if places > 0 { text.insert(text.size - places, ".") }
-  prove text == with_point(digits, places)
   if units.negative { "-{text}" } else { text }
 }

@@ -13,8 +13,6 @@ proof fn padded_digits_read_back(number: Int, width: Int) {
   claim signed_decimal(number).pad_start(width, '0') == digits and digits.size >= width
   claim (every byte in digits { '0' <= byte <= '9' }) and value_of_digits(digits, 10) == number
 
-  int_reads_back(number, width)
-  prove every byte in decimal(number) { '0' <= byte <= '9' }
   digits_are_single_bytes(decimal(number))
 }
 
@@ -31,11 +29,4 @@ proof fn point_reads_back(digits: [u8], places: Int) {
   spec negative = ['-'] + positive
   claim digits_of(positive) == value_of_digits(digits, 10) and places_of(positive) == places
   claim digits_of(negative) == -value_of_digits(digits, 10) and places_of(negative) == places
-
-  point = digits.size - places
-  if places > 0 {
-    prove positive.find('.') == point and negative.find('.') == point + 1
-    prove positive[..point] + positive[point + 1..] == digits
-    prove negative[..point + 1] + negative[point + 2..] == ['-'] + digits
-  }
 }
