@@ -22,6 +22,7 @@
 - The first chosen year's own table joins nothing, since it took effect before any chosen trade.
 - The chosen years all need tables. A year can't be skipped, so that a lost table is noticed.
 - A code is any run of digits, and leading zeros count. A year has four digits.
+- A file may begin with one byte-order mark.
 - A code may close or open with no link. Its family's series then ends or begins there.
 - A pattern that matches no code, an exception that matches none of its side's codes and a side that
   ends up empty are refused as slips.

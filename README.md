@@ -68,21 +68,39 @@ same year and code are added up, so keep imports and exports in separate files. 
 decimals of any size, and are never rounded.
 
 ## What's proved, and what's tested
-Proved:
-- Each year's family totals add up exactly to the figures that were read for that year. Each
-  family's total is the sum of the figures whose numbers were looked up as its codes, and a figure
-  whose number isn't found is refused.
-- A rule's links are exactly the pairs of the codes that were selected for its two sides.
-- Two codes in force in the chosen years share a family exactly if a chain of links within those
-  years joins them. So no link within the years leaves a family, and no family could be smaller.
-- Looking up a number in a year never gives a meaning that it had only in other years.
+The proofs start from the tables as they were parsed, and from the rows that the CSV reader gave.
+They end at each family's lists of codes and changes, and at the text of each value. Proved:
+- **Codes.** Each opening of a number makes one code, which lasts until a table next closes that
+  number, and there are no others. Two meanings of a number never share a year. Looking up a number
+  in a year finds the meaning that it had then, if it had one, and never another.
+- **Links.** Each side of a rule stands for just the codes that the table of patterns above says.
+  Its sources were in force the year before, and its targets are in its own year. Every rule links
+  each of its sources to each of its targets, and there are no other links.
+- **Families.** Two codes in force in the chosen years share a family exactly if a chain of links
+  within those years joins them. So a split or a merger is always inside one family, no family
+  could be smaller, and a code with no link is alone, even if its number was reused. The families
+  that a report is given were made from all of its tables' links.
+- **Changes.** A family's list has every rule that links two of its codes within the years, and no
+  other rule.
+- **Totals.** Each row becomes one figure, worth exactly what was written, whatever its decimal
+  places. A family's total for a year is the sum of the figures under its codes of that year, and
+  the families' totals add up exactly to the year's trade. A figure in a chosen year is refused if
+  its number wasn't in force. A cell's text is its exact amount, and a blank cell hides no trade.
 
 Checked on every run: the two readers find the same codes, with the same years, and the same links.
-It's proved that this check passes only if the two lists that it's given have the same codes and
-links, and that no result is written before it passes.
+It's proved that both are given the same text, that the check passes only if they agree, that no
+result is written before it passes, and that a report can only be given the codes and links that
+passed. The old reader's answer is taken as `src/old_reader.py` passes it on.
 
-Only tested: parsing both kinds of file, selecting the codes that a pattern stands for, making a new
-code when a number is reused, finding every code that's in force, listing and naming the changes
-behind a family, printing, and all of the Python. The tests run both readers on random tables, and
-the built program on 10,000 codes a year for 35 years with a million figures. That run takes about
-2.5 seconds and 200 MB. A rule that expands to a million links takes about 10 seconds and 400 MB.
+Only tested:
+- Parsing the tables' lines, and splitting the CSV into rows and cells.
+- Which files are refused as mistakes, apart from the case above, and that all others are accepted.
+- Reading the options and the files that they name, and choosing the years.
+- Calling a change a split, a merger or a renumbering.
+- Wording the lists, and putting each cell in its row and column.
+- All of the Python.
+
+The tests run both readers on random tables, and check the reports for random figures against plain
+sums and the old reader's links. They also run the built program on 10,000 codes a year for 35 years
+with a million figures. That run takes about 2.5 seconds and 200 MB. A rule that expands to a
+million links takes about 10 seconds and 400 MB.
