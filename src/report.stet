@@ -5,7 +5,7 @@ import ./catalog { Catalog, CodeId }
 import ./causes { Cause, Explanation }
 import ./families { Families, FamilyId }
 import ./history { History }
-import ./series { Column }
+import ./series { Column, adds_up }
 import ./trade { Trade, is_worth, value_text }
 
 pub fn agreement(history: History) -> Text {
@@ -75,7 +75,7 @@ pub fn series_csv(history: History, families: Families, traded: Trade) -> Text {
 // A 0 would say that nothing was traded, so this is none if the year has no figures at all, or the
 // family had no code that year.
 fn family_cell(traded: Trade, column: Column, family: FamilyId, explanation: Explanation) -> Text? {
-  proved require family < column.by_family.size
+  proved require adds_up(column, traded.figures) and family < column.by_family.size
   proved require if column.by_family[family].value() != 0 {
     column.has_figures and any code in explanation.members { code.years.has(column.year) }
   }
@@ -88,6 +88,7 @@ fn family_cell(traded: Trade, column: Column, family: FamilyId, explanation: Exp
 }
 
 fn total_cell(traded: Trade, column: Column) -> Text? {
+  proved require adds_up(column, traded.figures)
   proved require column.has_figures or column.total.value() == 0
 
   claim shows(result, column.total.value(), traded.places)
