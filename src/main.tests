@@ -165,3 +165,11 @@ test "wrong options give no result" with scenarios {
     expect ran.exit_code == 2 and ran.stdout == "" and ran.stderr.starts_with("code-families")
   })
 }
+
+test "a rule isn't lost in the comment on the line above it" with scenarios {
+  with_tool(() => {
+    write_file("mixed", "year 2020\nopen 1\nyear 2021\nclose 1\nopen 2 3 # new\r1 -> 2 3\n")
+    expect run_command("families mixed")
+      == stopped(1, "mixed:5: this comment runs past a line break: end each line with LF or CR LF")
+  })
+}
