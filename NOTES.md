@@ -23,6 +23,8 @@
 - The chosen years all need tables. A year can't be skipped, so that a lost table is noticed.
 - A code is any run of digits, and leading zeros count. A year has four digits.
 - A file may begin with one byte-order mark.
+- Lines end in LF or CR LF. A comment with another line break inside it, such as a bare CR, is
+  refused, since it would hide what looks like the next line.
 - A code may close or open with no link. Its family's series then ends or begins there.
 - A pattern that matches no code, an exception that matches none of its side's codes and a side that
   ends up empty are refused as slips.

@@ -11,6 +11,7 @@ YEAR = re.compile(r"[1-9][0-9]{3}")
 NUMBER = re.compile(r"[0-9]+")
 PATTERN = re.compile(r"[0-9]+|[0-9]*(\*|other)")
 EXCEPTION = re.compile(r"[0-9]+|[0-9]*\*")
+OTHER_LINE_BREAK = re.compile("[\r\v\f\x85\u2028\u2029]")
 NUMBERS_PER_LINE = 8
 
 
@@ -96,7 +97,7 @@ def read_tables(text):
     """Returns the Tables in a text, with their rules as written, or raises TableError."""
     tables = []
     for line, content in enumerate(text.removeprefix("\ufeff").split("\n"), start=1):
-        words = re.findall(r"[^ \t\r]+", content.partition("#")[0])
+        words = re.findall(r"[^ \t\r]+", _without_comment(content, line))
         if not words:
             continue
         if words[0] == "year":
@@ -115,6 +116,13 @@ def read_tables(text):
     if not tables:
         raise TableError(1, "no tables")
     return tables
+
+
+def _without_comment(content, line):
+    kept, _, comment = content.strip(" \t\r").partition("#")
+    if OTHER_LINE_BREAK.search(comment):
+        raise TableError(line, "line break in a comment")
+    return kept
 
 
 def _read_year(words, line):

@@ -35,6 +35,9 @@ pub fn Pattern.covers(self, number: Str) -> Bool {
 
 const spaces = ascii_set(" \t\r")
 
+// An editor may start a new line at any of these, though only LF ends one here.
+const other_line_breaks: List<Text> = ["\r", "\u{b}", "\u{c}", "\u{85}", "\u{2028}", "\u{2029}"]
+
 pub spec fn are_consecutive(tables: [Table]) -> Bool {
   every at, current in tables { current.year == tables[0].year + at }
 }
@@ -45,7 +48,7 @@ pub fn parse(text: Str) -> List<Table> {
   var tables = List<Table>()
   for index, content in text.lines() {
     line = index + 1
-    words = content.cut('#').0.split_in(spaces).filter(word => not word.is_empty())
+    words = without_comment(content, line).split_in(spaces).filter(word => not word.is_empty())
     keyword = words.first() else continue
     if keyword == "year" {
       tables.push(Table { year: parse_year(words[1..], tables.last()?.year, line) })
@@ -66,6 +69,18 @@ pub fn parse(text: Str) -> List<Table> {
 
   if tables.is_empty() { fail Mistake { line: 1, message: "there are no tables" } }
   tables
+}
+
+fn without_comment(content: Str, line: Int) -> Str {
+  (kept, comment) = content.trim_chars(spaces).cut('#')
+  if comment is some(text) and other_line_breaks.any(ending => text.contains(ending)) {
+    fail Mistake {
+      line,
+      message: "this comment runs past a line break: end each line with LF or CR LF",
+    }
+  }
+
+  kept
 }
 
 fn parse_year(words: [Str], previous: Year?, line: Int) -> Year {
