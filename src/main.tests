@@ -173,3 +173,14 @@ test "a rule isn't lost in the comment on the line above it" with scenarios {
       == stopped(1, "mixed:5: this comment runs past a line break: end each line with LF or CR LF")
   })
 }
+
+test "other columns are ignored, even if two have the same name" with scenarios {
+  with_tool(() => {
+    write_file("one", "year 2020\nopen 1")
+    write_file("flags", "year,code,value,flag,weight,flag\n2020,1,5,e,70,p")
+    expect run_command("series one flags --csv") == printed("""
+      family,2020,codes,changes
+      F1,5,1(2020),
+      """)
+  })
+}
