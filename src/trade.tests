@@ -1,3 +1,5 @@
+import random
+
 fn values(cells: [Text]) -> List<Text> {
   trade = parse("year,code,value\n" + cells.map(cell => "2020,1,{cell}\n").join(""))
   trade.figures.map(figure => value_text(figure.units, trade.places))
@@ -24,6 +26,52 @@ test "columns are found by name, and rows may come in any order" {
   expect trade.figures[0]
     == Figure { line: 2, year: 2022, number: "01", units: Integer.from_int(7) }
   expect trade.years == Span { first: 2019, last: 2022 }
+}
+
+// A column of a file with two rows, with each cell as it's written.
+data Written { name: Text, cells: List<Text> }
+
+const needed: List<Written> = [
+  Written { name: "year", cells: ["2021", "2020"] },
+  Written { name: "code", cells: ["01", "2"] },
+  Written { name: "value", cells: ["1.5", "-7"] },
+]
+
+const other_names: List<Text> = ["", " ", "flag", "Flag", " flag", "values", "code 2", `"a, b"`]
+const other_cells: List<Text> = ["", "2019", "3", "0.125", "n/a", `"1,2"`, `"3"""`]
+
+fn file_of(columns: [Written]) -> Text {
+  rows = [0, 1].map(row => columns.map(column => column.cells[row]).join(","))
+  "{columns.map(column => column.name).join(",")}\n{rows.join("\n")}"
+}
+
+// Shuffles some columns together with up to five that mean nothing to the program.
+fn among_others(seed: u64, take columns: List<Written>) -> List<Written> {
+  var rng = random.new(seed)
+  for _ in 0..rng.below(6) {
+    cells = [0, 1].map(_ => other_cells[rng.below(other_cells.size)])
+    columns.push(Written { name: other_names[rng.below(other_names.size)], cells })
+  }
+
+  rng.shuffle(edit columns)
+  columns
+}
+
+test "other columns change nothing, whatever their names and cells" (seed: u64) {
+  found = parse(file_of(among_others(seed, needed)))
+  plain = parse(file_of(needed))
+  expect found.figures == plain.figures and found.places == plain.places
+}
+
+test "a needed column is never guessed, if it's missing or there twice" (seed: u64) {
+  for column in needed {
+    missing = needed.filter(other => other != column)
+    expect parse(file_of(among_others(seed, missing))) fails Mistake { .. }
+    for name in [copy column.name, " {column.name.upper_ascii()} "] {
+      twice = needed + [Written { ..column, name }]
+      expect parse(file_of(among_others(seed, twice))) fails Mistake { line: 1, .. }
+    }
+  }
 }
 
 test "a value that isn't a plain decimal is refused" {
