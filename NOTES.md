@@ -37,5 +37,6 @@
   the family had no code or the year has no figures at all.
 - A figure in a chosen year is refused if its code wasn't in force. Figures in other years only have
   to be well formed. Values may be negative.
+- The names `year`, `code` and `value` may be in any case, and each has to name just one column.
 - Every value is printed with the most decimal places that any figure in the file has.
 - The CSV has no row of totals.

@@ -26,7 +26,6 @@ pub type Trade {
     and any figure in @figures { figure.year == @years.last }
 
 data Row { year: Text, code: Text, value: Text }
-Row is csv.Csv
 
 spec fn is_read_from(figure: Figure, places: Int, row: Row) -> Bool {
   figure.year == value_of_digits(row.year, 10)
@@ -98,23 +97,41 @@ fn add_zeros(edit units: Integer, count: Size) {
   }
 }
 
+const padding = ascii_set(" \t")
+
+// This reads the header itself, since csv.named_reader wants even ignored columns' names to differ.
 fn each_row(text: Str, handle: fn(Int, Row) fails Mistake) {
   {
-    var reader = csv.named_reader(text, ',')
-    reader.rename_columns(name => name.trim().lower_ascii())
+    var reader = csv.reader(text, ',')
+    if not reader.next() { return }
+    names = reader.row.map(name => name.trim().lower_ascii())
+    year_at = find_column(names, "year", reader.line)
+    code_at = find_column(names, "code", reader.line)
+    value_at = find_column(names, "value", reader.line)
+
     while reader.next() {
-      handle(reader.line, reader.decode<Row>(csv.RecordOptions { trim_cells: true }))
-    }
-  } catch e {
-    fail match e {
-      Mistake(mistake) => mistake
-      csv.ParseError(error) => Mistake { line: error.line, message: "{error.kind.message()}" }
-      csv.RecordError(error) => Mistake {
-        line: error.line,
-        message: "{error.column}: {error.message}",
+      if reader.row.size != names.size {
+        fail csv.ParseError { line: reader.line, kind: :wrong_cell_count }
       }
+
+      handle(reader.line, Row {
+        year: reader.row[year_at].trim_chars(padding),
+        code: reader.row[code_at].trim_chars(padding),
+        value: reader.row[value_at].trim_chars(padding),
+      })
     }
+  } catch csv.ParseError(error) {
+    fail Mistake { line: error.line, message: "{error.kind.message()}" }
   }
+}
+
+fn find_column(names: [Text], wanted: Str, line: Int) -> Size {
+  at = names.find(wanted) else fail Mistake { line, message: "no column is named `{wanted}`" }
+  if names[at + 1..].has(wanted) {
+    fail Mistake { line, message: "two columns are named `{wanted}`" }
+  }
+
+  at
 }
 
 // Returns a decimal's digits as a whole number, and how many of them followed the point.

@@ -66,7 +66,7 @@ test "other columns change nothing, whatever their names and cells" (seed: u64) 
 test "a needed column is never guessed, if it's missing or there twice" (seed: u64) {
   for column in needed {
     missing = needed.filter(other => other != column)
-    expect parse(file_of(among_others(seed, missing))) fails Mistake { .. }
+    expect parse(file_of(among_others(seed, missing))) fails Mistake { line: 1, .. }
     for name in [copy column.name, " {column.name.upper_ascii()} "] {
       twice = needed + [Written { ..column, name }]
       expect parse(file_of(among_others(seed, twice))) fails Mistake { line: 1, .. }
@@ -84,7 +84,8 @@ test "a malformed file is refused" {
   expect refusal(each("", "year,code,value\n")) == "1: there are no figures"
   expect refusal("year,code,value\n20,1,1") == "2: `20` isn't a year"
   expect refusal("year,code,value\n2020,TOTAL,1") == "2: `TOTAL` isn't a code"
-  expect refusal("year,code,value\n2020,1,1,200")
+  expect refusal("year,code,value\n{each("2020,1,1,200", "2020,1")}")
     == "2: a row has a different number of cells than the header"
-  expect refusal("year,code\n2020,1") == "2: value: there's no column with this name"
+  expect refusal("year,code\n2020,1") == "1: no column is named `value`"
+  expect refusal("\nyear,code,value,Value\n2020,1,1,2") == "2: two columns are named `value`"
 }
