@@ -20,6 +20,13 @@ test "a printed value reads back" (units: Int, places: u8) {
   expect parse_value(value_text(exact, places)) == (exact, Size(places))
 }
 
+test "every row is kept, even a zero or a repeat" (drawn: List<(Year, u8, i8)>) {
+  once = drawn.map(((year, code, value)) => "{year},{code},{value}")
+  rows = once + ["2020,1,0"] + once
+  figures = parse("year,code,value\n{rows.join("\n")}").figures
+  expect figures.map(figure => "{figure.year},{figure.number},{figure.units}") == rows
+}
+
 test "columns are found by name, and rows may come in any order" {
   trade =
     parse("\u{feff}Partner, Value ,CODE,Year\r\n\"Korea, Rep.\", 7 ,01,2022\r\nPeru,1,01,2019\r\n")
