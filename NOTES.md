@@ -8,7 +8,14 @@
 - **When is a number reused?** Here, only when a table closes it, and that table or a later one
   opens it again. A code that stays open is the same code, even if it gains or loses some goods.
 - **Should the old reader run every time?** Here it does, and any difference stops the command. So
-  the program ships with Python until the owner chooses to drop the comparison.
+  the program ships with Python until the owner chooses to drop the comparison. That's also
+  most of what makes a wide rule slow, such as `* -> *` (README.md has the sizes).
+- **Should `85* -> 85*` link each code to every other?** Here it does, so it also joins a number
+  that the table reuses to its old meaning. It could instead link each number only to itself.
+- **Should a code that closes with no link be refused?** Here it's accepted without a warning, as is
+  one that opens with none. So if a merger's rule is forgotten, one series ends and another jumps.
+- **Should two rows for the same year and code be refused?** Here they're added up, to allow a row
+  for each partner. So rows that were pasted twice, or a row for "World", count the trade twice.
 
 ## Rules that must always hold
 1. Each year's family totals add up exactly to that year's trade.

@@ -40,8 +40,8 @@ The last one prints this. Each code has the years in which it was in force, and 
     F7: 851721(2023)
 
 `families` covers the tables' years and `series` the figures' years, unless you give `--from` or
-`--to`. The exit code is 1 for a mistake on a line of a file, 2 for wrong options or years or a file
-that can't be read, and 3 if the readers disagree.
+`--to`. The exit code is 1 for a mistake on a line of a file, and 3 if the readers disagree. It's 2
+for wrong options or years, a file that can't be read as UTF-8, or output that can't be written.
 
 ## Change tables
 One UTF-8 file has a table for every year, in order, as in `example/tables.txt`. The first table
@@ -68,7 +68,7 @@ same year and code are added up, so keep imports and exports in separate files. 
 decimals of any size, and are never rounded.
 
 ## What's proved, and what's tested
-The proofs start from the tables as they were parsed, and from the rows that the CSV reader gave.
+The proofs start from the tables as they were parsed, and from the rows that were taken from the CSV.
 They end at each family's lists of codes and changes, and at the text of each value. Proved:
 - **Codes.** Each opening of a number makes one code, which lasts until a table next closes that
   number, and there are no others. Two meanings of a number never share a year. Looking up a number
@@ -82,25 +82,30 @@ They end at each family's lists of codes and changes, and at the text of each va
   that a report is given were made from all of its tables' links.
 - **Changes.** A family's list has every rule that links two of its codes within the years, and no
   other rule.
-- **Totals.** Each row becomes one figure, worth exactly what was written, whatever its decimal
-  places. A family's total for a year is the sum of the figures under its codes of that year, and
-  the families' totals add up exactly to the year's trade. A figure in a chosen year is refused if
+- **Totals.** Each figure is worth exactly what its row says, whatever its decimal places. A
+  family's total for a year is the sum of the figures under its codes of that year, and the
+  families' totals add up exactly to the year's figures. A figure in a chosen year is refused if
   its number wasn't in force. A cell's text is its exact amount, and a blank cell hides no trade.
 
 Checked on every run: the two readers find the same codes, with the same years, and the same links.
 It's proved that both are given the same text, that the check passes only if they agree, that no
 result is written before it passes, and that a report can only be given the codes and links that
-passed. The old reader's answer is taken as `src/old_reader.py` passes it on.
+passed. The old reader's answer is taken as `src/old_reader.py` passes it on. The check can't see
+a mistake that both readers make.
 
 Only tested:
 - Parsing the tables' lines, and splitting the CSV into rows and cells.
+- Finding the three columns, and that no row is skipped on its way to becoming a figure.
 - Which files are refused as mistakes, apart from the case above, and that all others are accepted.
 - Reading the options and the files that they name, and choosing the years.
 - Calling a change a split, a merger or a renumbering.
-- Wording the lists, and putting each cell in its row and column.
+- Wording the lists, listing each link just once, and putting each cell in its row and column.
 - All of the Python.
 
 The tests run both readers on random tables, and check the reports for random figures against plain
 sums and the old reader's links. They also run the built program on 10,000 codes a year for 35 years
-with a million figures. That run takes about 2.5 seconds and 200 MB. A rule that expands to a
-million links takes about 10 seconds and 400 MB.
+with a million figures. That run takes about 2 seconds and 200 MB.
+
+Each million links takes about 10 seconds and 400 MB, and a rule has one for every pair of a source
+and a target. So `85* -> 85*` over 3,000 codes takes a minute and a half and 3.5 GB, and `* -> *`
+over 10,000 would need some 40 GB.
