@@ -1,29 +1,21 @@
 # Notes
 
 ## Open questions
-- **What is a code "meaning everything else"?** SPEC.md gives no format. Here it's a pattern such as
-  `85other`, which stands for the codes under 85 that close or open that year and that no other
-  rule accounts for. A tariff's own "other goods" code is an ordinary code, which a table fills by
-  `85other -> 859900` and carves up by `859900 -> 85other`. No link is guessed from a code's digits.
-- **When is a number reused?** Here, only when a table closes it, and that table or a later one
-  opens it again. A code that stays open is the same code, even if it gains or loses some goods.
-- **Should the old reader run every time?** Here it does, and any difference stops the command. So
-  the program ships with Python until the owner chooses to drop the comparison. That's also
-  most of what makes a wide rule slow, such as `* -> *` (README.md has the sizes).
-- **Should `85* -> 85*` link each code to every other?** Here it does, so it also joins a number
-  that the table reuses to its old meaning. It could instead link each number only to itself.
-- **Should a code that closes with no link be refused?** Here it's accepted without a warning, as is
-  one that opens with none. So if a merger's rule is forgotten, one series ends and another jumps.
-- **Should two rows for the same year and code be refused?** Here they're added up, to allow a row
-  for each partner. So rows that were pasted twice, or a row for "World", count the trade twice.
+- **Should a second `--value` be refused?** The ticket says that it isn't repeated, but doesn't list
+  it among the refusals. Here it exits with 2, so that a column that was asked for is never ignored.
+- **Is `PAÍS` the column `país`?** Here it is, and it's headed `país`. Until now only ASCII names
+  were looked up, so the case of other letters never mattered.
 
 ## Rules that must always hold
-1. Each year's family totals add up exactly to that year's trade.
+1. Each year's family totals add up exactly to that year's kept rows, and so do each group's. A row
+   that's left out reaches no total, and no kept row is lost.
 2. Codes linked by a split or merger within the chosen years always share a family.
 3. Codes that no chain of such links joins never share a family.
-4. A reused number doesn't inherit its earlier meaning: neither its family nor its trade.
+4. A reused number doesn't inherit its earlier meaning. It shares that meaning's family, and so its
+   trade, only where the tables' rules link them.
 5. I never get a result from tables that the old and the new reader read differently.
 6. Every change that holds a family together is printed with that family.
+7. For each family and year, the groups add up exactly to what the same run gives without `--by`.
 
 ## Other rules
 - The first chosen year's own table joins nothing, since it took effect before any chosen trade.
@@ -32,7 +24,11 @@
 - A file may begin with one byte-order mark.
 - Lines end in LF or CR LF. A comment with another line break inside it, such as a bare CR, is
   refused, since it would hide what looks like the next line.
-- A code may close or open with no link. Its family's series then ends or begins there.
+- A code may close or open with no link, and there's no warning. Its family's series then ends or
+  begins there.
+- A code that stays open is the same code, even if it gains or loses some goods.
+- A tariff's own "other goods" code is an ordinary code. No link is guessed from a code's digits.
+- `85* -> 85*` also joins a number that its table reuses to the number's old meaning.
 - A pattern that matches no code, an exception that matches none of its side's codes and a side that
   ends up empty are refused as slips.
 - A family lists every rule that links its codes within the years, even if fewer would join it. A
@@ -41,9 +37,23 @@
   codes. A code that stays open is taken to keep some of its own goods.
 - Families are numbered by their lowest codes, so F3 may be other goods when other years are chosen.
 - A series has 0 where a family had a code but no figure. It has `-`, or an empty cell in CSV, where
-  the family had no code or the year has no figures at all.
-- A figure in a chosen year is refused if its code wasn't in force. Figures in other years only have
-  to be well formed. Values may be negative.
-- The names `year`, `code` and `value` may be in any case, and each has to name just one column.
-- Every value is printed with the most decimal places that any figure in the file has.
-- The CSV has no row of totals.
+  the family had no code, or the year has no kept figures at all (with `--by`, none in that group).
+- A kept figure in a chosen year is refused if its code wasn't in force. Those in other years only
+  have to be well formed. Values may be negative.
+- A column's name may be in any case and have spaces around it, in the file and in an option. Each
+  one that's needed has to name just one column, or it's a mistake on the header's line.
+- Every value is printed with the most decimal places that any kept figure has, in any year or group.
+- The CSV has no rows of totals.
+- A row that's left out needs only the right number of cells and a well-formed year. It still counts
+  toward the default years, so that family numbers don't depend on the conditions.
+- These exit with 2: a condition with no `=`, one that matches no row of the file in any year (the
+  message quotes it), and conditions that together keep no row. So do any option that names `year`,
+  `--by` or `--value` naming `code`, and `--by` naming the summed column or one column twice.
+- A malformed row is reported before a condition that matches nothing.
+- Conditions that keep rows only outside the chosen years give blank series, or no groups.
+- Groups are sorted by each `--by` column in turn, by Unicode code point. The families and their
+  numbers are those of the same run without `--by`.
+- A group lists only the families that have a figure in it in the chosen years, even a 0. A group
+  with none isn't printed.
+- In the table, an empty group cell reads `(blank)`, and each group has its own `total` row. There's
+  no grand total. The CSV has a group's cells unchanged, even one that looks like a formula.
