@@ -67,6 +67,10 @@ A CSV file with the columns `year`, `code` and `value`. Other columns are ignore
 same year and code are added up, so keep imports and exports in separate files. Values are plain
 decimals of any size, and are never rounded.
 
+| Option of `series` | What it does |
+|-|-|
+| `--value NAME` | Adds up that column in place of `value`. |
+
 ## What's proved, and what's tested
 The proofs start from the tables as they were parsed, and from the rows that were taken from the CSV.
 They end at each family's lists of codes and changes, and at the text of each value. Proved:

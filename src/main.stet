@@ -5,6 +5,7 @@ import ./comparison { Disagreement }
 import ./families { Families }
 import ./history { History }
 import ./mistake { Mistake }
+import ./query { BadQuery, Query }
 import ./report
 import ./trade
 import ./years { Span, Year }
@@ -22,14 +23,18 @@ data YearOptions {
 }
 
 data SeriesOptions {
-  from: Year?,  // the first year to compare
-  to: Year?,    // the last year to compare
-  csv: Bool,    // print CSV in place of a table
+  from: Year?,        // the first year to compare
+  to: Year?,          // the last year to compare
+  value: List<Text>,  // add up this one column in place of `value`
+  csv: Bool,          // print CSV in place of a table
 }
 
 Command is cli.Cli
 YearOptions is cli.Cli { from as "--from YEAR", to as "--to YEAR" }
-SeriesOptions is cli.Cli { from as "--from YEAR", to as "--to YEAR" }
+
+SeriesOptions is cli.Cli {
+  from as "--from YEAR", to as "--to YEAR", value as "--value NAME"
+}
 
 type BadFile { name: Text, mistake: Mistake }
 type BadYears { message: Text }
@@ -75,9 +80,10 @@ fn families_output(tables: cli.File, options: YearOptions) -> Text {
 }
 
 fn series_output(tables: cli.File, trade_file: cli.File, options: SeriesOptions) -> Text {
+  query = Query.new(options.value)
   history = read_history(tables)
   with_file(trade_file, text => {
-    traded = trade.parse(text)
+    traded = trade.parse(text, query)
     families = families_for(history, choose_years(options.from, options.to, traded.years))
     if options.csv {
       report.series_csv(history, families, traded)
@@ -111,6 +117,7 @@ fn main() -> u8 {
     return match e {
       BadFile(bad) => stop(1, "{bad.name}:{bad.mistake.line}: {bad.mistake.message}")
       BadYears(bad) => stop(2, bad.message)
+      BadQuery(bad) => stop(2, bad.message)
       io.Error(error) => stop(2, "{error.unquoted()}")
       Disagreement(disagreement) => {
         for difference in disagreement.differences { Log.line(unquoted_line(difference)) }

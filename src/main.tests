@@ -184,3 +184,38 @@ test "other columns are ignored, even if two have the same name" with scenarios 
       """)
   })
 }
+
+test "--value adds up another column, and `value` is then like any other" with scenarios {
+  header = each("year,code,value,Net KG,value", "year,code,flag, net kg ,flag")
+  with_tool(() => {
+    write_file("one", "year 2020\nopen 1")
+    write_file("weights", "{header}\n2020,1,n/a,1.5,0.001\n2020,1,7,2,")
+    expect run_command("series one weights --value ' NET kg' --csv") == printed("""
+      family,2020,codes,changes
+      F1,3.5,1(2020),
+      """)
+  })
+}
+
+test "the summed column has to be there once, and hold values" with scenarios {
+  with_tool(() => {
+    write_file("odd", "year,code,value,kg,KG,unit\n2020,090111,1,2,3,t")
+    expect run_command("series tables odd --value tons")
+      == stopped(1, "odd:1: no column is named `tons`")
+    expect run_command("series tables odd --value kg")
+      == stopped(1, "odd:1: two columns are named `kg`")
+    expect run_command("series tables odd --value unit")
+      == stopped(1, "odd:2: `t` isn't a value, such as 1200 or -3.50")
+  })
+}
+
+test "options that make no sense are refused before any file is read" with scenarios {
+  (options, message) = each(
+    ("--value Year", "--value can't name `year`"),
+    ("--value ' code'", "--value can't name `code`"),
+    ("--value kg --value tons", "--value can only be given once"),
+  )
+  with_tool(() => {
+    expect run_command("series missing missing {options}") == stopped(2, message)
+  })
+}

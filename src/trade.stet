@@ -2,6 +2,7 @@
 import big { Integer }
 import csv
 import ./mistake { Mistake }
+import ./query { Query, column_name }
 import ./tables { Number }
 import ./years { Span, Year }
 
@@ -50,10 +51,10 @@ spec fn places_of(written: [u8]) -> Int {
   if written.find('.') is some(point) { written.size - point - 1 } else { 0 }
 }
 
-pub fn parse(text: Str) -> Trade {
+pub fn parse(text: Str, query: Query = Query {}) -> Trade {
   var figures = List<Figure>(), written_places = List<Size>()
   var rows: ProofOnly<List<Row>> = proof_only([])
-  each_row(text, (line, row) => {
+  each_row(text, query, (line, row) => {
     invariant figures.size == rows.size and written_places.size == rows.size
     invariant every at, figure in figures { is_read_from(figure, written_places[at], rows[at]) }
 
@@ -100,14 +101,14 @@ fn add_zeros(edit units: Integer, count: Size) {
 const padding = ascii_set(" \t")
 
 // This reads the header itself, since csv.named_reader wants even ignored columns' names to differ.
-fn each_row(text: Str, handle: fn(Int, Row) fails Mistake) {
+fn each_row(text: Str, query: Query, handle: fn(Int, Row) fails Mistake) {
   {
     var reader = csv.reader(text, ',')
     if not reader.next() { return }
-    names = reader.row.map(name => name.trim().lower_ascii())
+    names = reader.row.map(name => column_name(name))
     year_at = find_column(names, "year", reader.line)
     code_at = find_column(names, "code", reader.line)
-    value_at = find_column(names, "value", reader.line)
+    value_at = find_column(names, query.summed, reader.line)
 
     while reader.next() {
       if reader.row.size != names.size {
