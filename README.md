@@ -64,12 +64,17 @@ A rule may also move goods from or to a code that stays open. Either side can ha
 
 ## Trade figures
 A CSV file with the columns `year`, `code` and `value`. Other columns are ignored, and rows for the
-same year and code are added up, so keep imports and exports in separate files. Values are plain
-decimals of any size, and are never rounded.
+same year and code are added up, unless these options say otherwise. Values are plain decimals of
+any size, and are never rounded.
 
 | Option of `series` | What it does |
 |-|-|
+| `--where NAME=TEXT` | Keeps the rows whose cell in that column is TEXT. Conditions on one column are alternatives, and every column that's named has to match. |
+| `--without NAME=TEXT` | Leaves out the rows that match, whatever `--where` says. |
 | `--value NAME` | Adds up that column in place of `value`. |
+
+All but `--value` may be repeated. The first `=` ends NAME, and TEXT may be empty. Cells and TEXT
+are compared exactly, case included, after trimming spaces and tabs.
 
 ## What's proved, and what's tested
 The proofs start from the tables as they were parsed, and from the rows that were taken from the CSV.

@@ -23,17 +23,23 @@ data YearOptions {
 }
 
 data SeriesOptions {
-  from: Year?,        // the first year to compare
-  to: Year?,          // the last year to compare
-  value: List<Text>,  // add up this one column in place of `value`
-  csv: Bool,          // print CSV in place of a table
+  from: Year?,           // the first year to compare
+  to: Year?,             // the last year to compare
+  wanted: List<Text>,    // keep the rows with this cell, or another that's given for its column
+  unwanted: List<Text>,  // leave out the rows with this cell, whatever --where says
+  value: List<Text>,     // add up this one column in place of `value`
+  csv: Bool,             // print CSV in place of a table
 }
 
 Command is cli.Cli
 YearOptions is cli.Cli { from as "--from YEAR", to as "--to YEAR" }
 
 SeriesOptions is cli.Cli {
-  from as "--from YEAR", to as "--to YEAR", value as "--value NAME"
+  from as "--from YEAR",
+  to as "--to YEAR",
+  wanted as "--where NAME=TEXT",
+  unwanted as "--without NAME=TEXT",
+  value as "--value NAME"
 }
 
 type BadFile { name: Text, mistake: Mistake }
@@ -42,7 +48,7 @@ type BadYears { message: Text }
 // Passes a file's text to `read`, and adds the file's name to any Mistake.
 fn with_file<T: Owned>(
   file: cli.File,
-  read: fn(Str) -> T fails Mistake | Disagreement | BadYears,
+  read: fn(Str) -> T fails Mistake | Disagreement | BadYears | BadQuery,
 ) -> T {
   read(io.read_text(file.path())) catch Mistake(mistake) {
     fail BadFile { name: file.text(), mistake }
@@ -80,7 +86,7 @@ fn families_output(tables: cli.File, options: YearOptions) -> Text {
 }
 
 fn series_output(tables: cli.File, trade_file: cli.File, options: SeriesOptions) -> Text {
-  query = Query.new(options.value)
+  query = Query.new(options.wanted, options.unwanted, options.value)
   history = read_history(tables)
   with_file(trade_file, text => {
     traded = trade.parse(text, query)

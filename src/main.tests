@@ -211,11 +211,99 @@ test "the summed column has to be there once, and hold values" with scenarios {
 
 test "options that make no sense are refused before any file is read" with scenarios {
   (options, message) = each(
+    ("--where flow", "--where takes NAME=TEXT, but `flow` has no `=`"),
+    ("--without ''", "--without takes NAME=TEXT, but `` has no `=`"),
+    ("--where YEAR=2020", "--where can't name `year`: set --from and --to"),
+    ("--without 'year =2020'", "--without can't name `year`: set --from and --to"),
     ("--value Year", "--value can't name `year`"),
     ("--value ' code'", "--value can't name `code`"),
     ("--value kg --value tons", "--value can only be given once"),
   )
   with_tool(() => {
     expect run_command("series missing missing {options}") == stopped(2, message)
+  })
+}
+
+const small_tables = """
+  year 2020
+  open 0901 4407 8517 8521
+  year 2021
+  close 4407 8521
+  open 4408 4409
+  4407 -> 4408 4409
+  8521 -> 8517
+  year 2022
+  open 8521
+  """
+
+const small_families = """
+  4 families for 2020-2022
+  F1: 0901(2020-2022)
+  F2: 4407(2020) 4408(2021-2022) 4409(2021-2022)
+    2021 split, line 6: 4407 -> 4408 4409
+  F3: 8517(2020-2022) 8521(2020)
+    2021 merger, line 7: 8521 -> 8517
+  F4: 8521(2022)
+  """
+
+const flows = """
+  year,flow,partner,code,value
+  2020,import,DE,4407,100
+  2020,import,CN,4407,50.5
+  2020,import,CN,8521,7
+  2020,export,DE,0901,3
+  2021,import,DE,4408,60
+  2021,import,CN,4409,45
+  2021,import,CN,8517,9
+  2021,export,DE,4408,0
+  2022,import,CN,8521,20
+  2022,import,DE,0901,-2
+  """
+
+fn run_series(figures: Str, options: Str) -> CommandResult {
+  write_file("small", small_tables)
+  write_file("extract", figures)
+  run_command("series small extract {options}")
+}
+
+test "rows that are left out reach no total, but count toward the years" with scenarios {
+  extract = """
+    year,flow,partner,code,value
+    2020,import,DE,4407,100
+    2020,import,CN,4407,50
+    2020,import,PE,4407,1
+    2020,import,World,4407,151
+    2020,import,DE,TOTAL,100.000
+    2020,export,DE,9999,n/a
+    2021,import,DE,4408,60
+    2021,import,CN,8517,9
+    2022,export,DE,0901,4
+    """
+  wanted = "--where flow=import --where partner=DE --where partner=CN --where partner=World"
+  with_tool(() => {
+    expect run_series(extract, "{wanted} --without partner=World --without code=TOTAL")
+      == printed("""
+        family  2020  2021  2022
+        F1         0     0     -
+        F2       150    60     -
+        F3         0     9     -
+        F4         -     -     -
+        total    150    69     -
+
+        {small_families}
+        """)
+  })
+}
+
+test "conditions that match nothing, alone or together, are refused" with scenarios {
+  with_tool(() => {
+    expect run_series(flows, "--without partner=germany")
+      == stopped(2, "no row matches `partner=germany`")
+    expect run_series(flows, "--where partner=DE --where 'Partner = de'")
+      == stopped(2, "no row matches `Partner = de`")
+    expect run_series(flows, "--where flow=export --where partner=CN")
+      == stopped(2, "the conditions together keep no row")
+    expect run_series(flows, "--where reporter=DE")
+      == stopped(1, "extract:1: no column is named `reporter`")
   })
 }

@@ -1,8 +1,18 @@
-// What a series is asked to add up.
+// Which rows a series is asked to add up, and which of their columns.
 import unicode
 
 // Its columns are named as column_name gives them.
-pub data Query { summed: Text = "value" }
+pub data Query { conditions: List<Condition> = [], summed: Text = "value" }
+
+pub data Condition { kind: Kind, column: Text, text: Text, written: Text }
+
+pub table Kind | option: Str {
+  wanted       | "--where"
+  unwanted     | "--without"
+}
+
+// A position in a Query's conditions.
+pub type ConditionId = Size
 
 // Options that make no sense, either by themselves or for the file that they're used on.
 pub data BadQuery { message: Text }
@@ -10,10 +20,50 @@ pub data BadQuery { message: Text }
 // The form in which a column's name is compared and printed, from a header or from an option.
 pub fn column_name(written: Str) -> Text { unicode.lower(written.trim()) }
 
+const padding = ascii_set(" \t")
+
+// The form in which a cell, or a condition's text, is read.
+pub fn trimmed(cell: Str) -> Str { cell.trim_chars(padding) }
+
 // Each parameter has every use of its option.
-pub fn Query.new(value: [Text] = []) -> Query {
+pub fn Query.new(wanted: [Text] = [], unwanted: [Text] = [], value: [Text] = []) -> Query {
+  conditions = wanted.map(written => Condition.parse(:wanted, written))
+    + unwanted.map(written => Condition.parse(:unwanted, written))
+
   if value.size > 1 { fail BadQuery { message: "--value can only be given once" } }
   summed = column_name(value.first() else "value")
   if summed is "year" | "code" { fail BadQuery { message: "--value can't name `{summed}`" } }
-  Query { summed }
+  Query { conditions, summed }
+}
+
+fn Condition.parse(kind: Kind, written: Str) -> Condition {
+  (name, some(text)) = written.cut('=')
+    else fail BadQuery { message: "{kind.option} takes NAME=TEXT, but `{written}` has no `=`" }
+  column = column_name(name)
+  if column == "year" {
+    fail BadQuery { message: "{kind.option} can't name `year`: set --from and --to" }
+  }
+
+  Condition { kind, column, text: trimmed(text), written }
+}
+
+// Whether to keep a row that matches just these conditions.
+pub fn Query.keeps(self, matched: [ConditionId]) -> Bool {
+  claim result == is_kept(@conditions, matched)
+
+  matched.all(id => @conditions[id].kind is :wanted) and @conditions.all(condition => {
+    condition.kind is :unwanted or matched.any(id => @conditions[id].column == condition.column)
+  })
+}
+
+// A kept row matches no `--without`, and one `--where` on each column that any `--where` names.
+pub spec fn is_kept(conditions: [Condition], matched: [ConditionId]) -> Bool {
+  every id, condition in conditions {
+    match condition.kind {
+      :unwanted => not matched.has(id)
+      :wanted => any other_id, other in conditions {
+        other.kind is :wanted and other.column == condition.column and matched.has(other_id)
+      }
+    }
+  }
 }

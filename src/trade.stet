@@ -2,7 +2,7 @@
 import big { Integer }
 import csv
 import ./mistake { Mistake }
-import ./query { Query, column_name }
+import ./query { BadQuery, ConditionId, Query, column_name, is_kept, trimmed }
 import ./tables { Number }
 import ./years { Span, Year }
 
@@ -12,21 +12,29 @@ part proofs/trade
 pub data Figure { line: Int, year: Year, number: Number, units: Integer }
 
 pub type Trade {
+  pub readonly query: Query,
   pub readonly figures: List<Figure>,
   pub readonly years: Span,
   pub readonly places: Size,   // the most decimal places that any figure was written with
   rows: ProofOnly<List<Row>>,  // as the CSV reader gave them
+  kept: ProofOnly<List<Row>>,
 }
-  // Each row is one figure, which is worth exactly what was written.
-  claim @figures.size == @rows.size
-    and every at, figure in @figures { is_read_from(figure, @places, @rows[at]) }
-  claim any row in @rows { places_of(row.value) == @places }
-  // The years run from the earliest figure's to the latest's.
-  claim (every figure in @figures { @years.first <= figure.year <= @years.last })
-    and (any figure in @figures { figure.year == @years.first })
-    and any figure in @figures { figure.year == @years.last }
+  // Each kept row is one figure, which is worth exactly what was written, and no other row is.
+  claim @kept == @rows.filter(row => is_kept(@query.conditions, row.matched))
+  claim @figures.size == @kept.size
+    and every at, figure in @figures { is_read_from(figure, @places, @kept[at]) }
+  claim any row in @kept { places_of(row.value) == @places }
+  // The years run from the earliest row's to the latest's, whether those are kept or not.
+  claim are_years_of(@rows, @years)
 
-data Row { year: Text, code: Text, value: Text }
+// `value` is the cell in the summed column, and `matched` has the conditions that the row matches.
+data Row { year: Text, code: Text, value: Text, matched: List<ConditionId> }
+
+spec fn are_years_of(rows: [Row], span: Span) -> Bool {
+  (every row in rows { span.first <= value_of_digits(row.year, 10) <= span.last })
+    and (any row in rows { value_of_digits(row.year, 10) == span.first })
+    and any row in rows { value_of_digits(row.year, 10) == span.last }
+}
 
 spec fn is_read_from(figure: Figure, places: Int, row: Row) -> Bool {
   figure.year == value_of_digits(row.year, 10)
@@ -51,15 +59,25 @@ spec fn places_of(written: [u8]) -> Int {
   if written.find('.') is some(point) { written.size - point - 1 } else { 0 }
 }
 
+const no_figures = Mistake { line: 1, message: "there are no figures" }
+
 pub fn parse(text: Str, query: Query = Query {}) -> Trade {
   var figures = List<Figure>(), written_places = List<Size>()
-  var rows: ProofOnly<List<Row>> = proof_only([])
+  var span: Span? = none, has_match = List.filled(query.conditions.size, false)
+  var rows: ProofOnly<List<Row>> = proof_only([]), kept: ProofOnly<List<Row>> = proof_only([])
   each_row(text, query, (line, row) => {
-    invariant figures.size == rows.size and written_places.size == rows.size
-    invariant every at, figure in figures { is_read_from(figure, written_places[at], rows[at]) }
+    invariant kept == rows.filter(each => is_kept(query.conditions, each.matched))
+    invariant figures.size == kept.size and written_places.size == kept.size
+    invariant every at, figure in figures { is_read_from(figure, written_places[at], kept[at]) }
+    invariant if span is some(so_far) { are_years_of(rows, so_far) } else { rows.is_empty() }
 
     note_row(edit rows, row)
     year = years.parse(row.year) else fail Mistake { line, message: "`{row.year}` isn't a year" }
+    span = span?.including(year) else Span { first: year, last: year }
+    for id in row.matched { has_match[id] = true }
+    if not query.keeps(row.matched) { return }
+
+    note_row(edit kept, row)
     number = Number.of(row.code) else fail Mistake { line, message: "`{row.code}` isn't a code" }
     (units, own_places) = parse_value(row.value)
       else fail Mistake { line, message: "`{row.value}` isn't a value, such as 1200 or -3.50" }
@@ -67,23 +85,27 @@ pub fn parse(text: Str, query: Query = Query {}) -> Trade {
     written_places.push(own_places)
   })
 
-  places = written_places.max() else fail Mistake { line: 1, message: "there are no figures" }
-  var span = Span { first: figures[0].year, last: figures[0].year }
+  if has_match.find(false) is some(id) {
+    fail BadQuery { message: "no row matches `{query.conditions[id].written}`" }
+  }
+
+  all_years = span else fail no_figures
+  places = written_places.max()
+    else fail BadQuery { message: "the conditions together keep no row" }
   for at, edit figure in figures {
     invariant every id, each in figures {
-      is_read_from(each, if id < at { places } else { written_places[id] }, rows[id])
+      is_read_from(each, if id < at { places } else { written_places[id] }, kept[id])
     }
 
     add_zeros(edit figure.units, places - written_places[at])
     proof power_of_sum(
       10,
-      written_places[at] - places_of(rows[at].value),
+      written_places[at] - places_of(kept[at].value),
       places - written_places[at],
     )
-    span = Span { first: min(span.first, figure.year), last: max(span.last, figure.year) }
   }
 
-  Trade { figures, years: span, places, rows }
+  Trade { query, figures, years: all_years, places, rows, kept }
 }
 
 fn note_row(edit rows: ProofOnly<List<Row>>, row: Row) { rows = proof_only(rows + [row]) }
@@ -98,27 +120,32 @@ fn add_zeros(edit units: Integer, count: Size) {
   }
 }
 
-const padding = ascii_set(" \t")
-
 // This reads the header itself, since csv.named_reader wants even ignored columns' names to differ.
 fn each_row(text: Str, query: Query, handle: fn(Int, Row) fails Mistake) {
   {
     var reader = csv.reader(text, ',')
-    if not reader.next() { return }
+    if not reader.next() { fail no_figures }
     names = reader.row.map(name => column_name(name))
     year_at = find_column(names, "year", reader.line)
     code_at = find_column(names, "code", reader.line)
     value_at = find_column(names, query.summed, reader.line)
+    tested_at = query.conditions.map(condition => find_column(names, condition.column, reader.line))
 
     while reader.next() {
       if reader.row.size != names.size {
         fail csv.ParseError { line: reader.line, kind: :wrong_cell_count }
       }
 
+      var matched = List<ConditionId>()
+      for id, condition in query.conditions {
+        if trimmed(reader.row[tested_at[id]]) == condition.text { matched.push(id) }
+      }
+
       handle(reader.line, Row {
-        year: reader.row[year_at].trim_chars(padding),
-        code: reader.row[code_at].trim_chars(padding),
-        value: reader.row[value_at].trim_chars(padding),
+        year: trimmed(reader.row[year_at]),
+        code: trimmed(reader.row[code_at]),
+        value: trimmed(reader.row[value_at]),
+        matched,
       })
     }
   } catch csv.ParseError(error) {

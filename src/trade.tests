@@ -6,7 +6,7 @@ fn values(cells: [Text]) -> List<Text> {
 }
 
 fn refusal(text: Str) -> Text {
-  _ = parse(text) catch e { return "{e.line}: {e.message}" }
+  _ = parse(text) catch Mistake(e) { return "{e.line}: {e.message}" }
   "accepted"
 }
 
@@ -95,4 +95,46 @@ test "a malformed file is refused" {
     == "2: a row has a different number of cells than the header"
   expect refusal("year,code\n2020,1") == "1: no column is named `value`"
   expect refusal("\nyear,code,value,Value\n2020,1,1,2") == "2: two columns are named `value`"
+}
+
+const notes = """
+  year,code,value,País,note
+  2020,1,1,DE,a=b
+  2020,1,2," DE\t",
+  2020,1,3,de,a
+  2021,2,4,CN," "
+  """
+
+fn kept_values(wanted: [Text], unwanted: [Text] = []) -> List<Text> {
+  parse(notes, Query.new(wanted, unwanted)).figures.map(figure => "{figure.units}")
+}
+
+test "a cell has to be just the text, but for spaces and tabs around either" {
+  expect kept_values([each("país=DE", " PAÍS =\tDE ")]) == ["1", "2"]
+  expect kept_values(["note=a=b"]) == ["1"]
+  expect kept_values(["note="]) == ["2", "4"]
+  expect kept_values(["value=3"], ["code=2"]) == ["3"]
+  expect kept_values([each("país=D", "país=DE\n", "value=3.0", "code=01")]) fails BadQuery { .. }
+}
+
+test "conditions on a column are alternatives, each column has to match, and --without wins" {
+  expect kept_values(["país=DE", "note=", "País=CN"]) == ["2", "4"]
+  expect kept_values(["país=DE", "país=CN"], ["país=CN", "note=a=b"]) == ["2"]
+  expect kept_values(["país=DE"], ["país=DE"]) fails BadQuery { .. }
+}
+
+test "a row that's left out still needs its cells and a year" {
+  query = Query.new(unwanted: ["code=TOTAL"])
+  expect parse("year,code,value\n2020,1,1\nAll,TOTAL,1", query) fails Mistake {
+    line: 3,
+    message: "`All` isn't a year",
+  }
+
+  expect parse("year,code,value\n2020,1,1\n2020,TOTAL", query) fails Mistake { line: 3, .. }
+}
+
+test "no condition matches a file with no rows" {
+  query = Query.new(["code=1"])
+  expect parse("year,code,value", query) fails BadQuery { message: "no row matches `code=1`" }
+  expect parse("", query) fails Mistake { line: 1, message: "there are no figures" }
 }

@@ -11,6 +11,10 @@ pub data Span { first: Year, last: Year } where first <= last
 
 pub fn Span.has(self, year: Int) -> Bool { @first <= year <= @last }
 
+pub fn Span.including(self, year: Year) -> Span {
+  Span { first: min(@first, year), last: max(@last, year) }
+}
+
 pub fn Span.overlaps(self, other: Span) -> Bool { @first <= other.last and other.first <= @last }
 
 // A table takes effect as its year begins, so the first year's table is already in the past.
