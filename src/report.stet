@@ -1,4 +1,5 @@
 // Words what the commands print.
+import big { Integer }
 import csv
 import unicode
 import ./catalog { Catalog, CodeId }
@@ -75,16 +76,16 @@ pub fn series_csv(history: History, families: Families, traded: Trade) -> Text {
 // A 0 would say that nothing was traded, so this is none if the year has no figures at all, or the
 // family had no code that year.
 fn family_cell(traded: Trade, column: Column, family: FamilyId, explanation: Explanation) -> Text? {
-  proved require adds_up(column, traded.figures) and family < column.by_family.size
-  proved require if column.by_family[family].value() != 0 {
+  proved require adds_up(column, traded.figures)
+  proved require if column.by_family.has(family) {
     column.has_figures and any code in explanation.members { code.years.has(column.year) }
   }
 
-  claim shows(result, column.by_family[family].value(), traded.places)
+  claim shows(result, column.units_of(family), traded.places)
 
   is_in_force = explanation.members.any(code => code.years.has(column.year))
   if not (column.has_figures and is_in_force) { return none }
-  value_text(column.by_family[family], traded.places)
+  value_text(column.by_family.get(family) else Integer.from_int(0), traded.places)
 }
 
 fn total_cell(traded: Trade, column: Column) -> Text? {

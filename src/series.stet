@@ -5,8 +5,13 @@ import ./families { Families, FamilyId }
 import ./mistake { Mistake }
 import ./trade { Figure }
 
-// One year of the series.
-pub data Column { year: Int, by_family: List<Integer>, total: Integer, has_figures: Bool }
+// One year of the series. `by_family` has only the families with a figure, so that a column of a
+// few figures is cheap, however many families there are.
+pub data Column { year: Int, by_family: Map<FamilyId, Integer>, total: Integer, has_figures: Bool }
+
+pub spec fn Column.units_of(self, family: FamilyId) -> Int {
+  if @by_family.get(family) is some(units) { units.value() } else { 0 }
+}
 
 // Returns a column for each of the families' years.
 pub fn columns(catalog: Catalog, families: Families, figures: [Figure]) -> List<Column> {
@@ -19,17 +24,11 @@ pub fn columns(catalog: Catalog, families: Families, figures: [Figure]) -> List<
   }
 
   claim if succeeds {
-    every column in result {
-      every family, units in column.by_family {
-        units.value() == share(catalog, families, figures, column.year, family)
-      }
-    }
+    every column in result { has_each_share(column, catalog, families, figures) }
   }
 
   claim if succeeds {
-    every column in result {
-      column.by_family.size == families.count and has_no_stray_trade(column, families, figures)
-    }
+    every column in result { has_no_stray_trade(column, families, figures) }
   }
 
   claim fails == any figure in figures {
@@ -48,17 +47,30 @@ pub fn columns(catalog: Catalog, families: Families, figures: [Figure]) -> List<
 // A year's family totals, and the total that's printed below them, are exactly that year's trade.
 pub spec fn adds_up(column: Column, figures: [Figure]) -> Bool {
   traded = figures.sum(figure => if figure.year == column.year { figure.units.value() } else { 0 })
-  column.by_family.sum(units => units.value()) == traded and column.total.value() == traded
+  column.by_family.values().sum(units => units.value()) == traded and column.total.value() == traded
+}
+
+// A column has just the families with a figure in its year, and each has the sum of those figures.
+spec fn has_each_share(
+  column: Column,
+  catalog: Catalog,
+  families: Families,
+  figures: [Figure],
+) -> Bool {
+  every family: FamilyId {
+    column.units_of(family) == share(catalog, families, figures, column.year, family)
+      and column.by_family.has(family) == any figure in figures {
+        figure.year == column.year and is_under(catalog, families, figure, family)
+      }
+  }
 }
 
 // A family has trade only in a year that has figures, and in which one of its codes was in force.
 spec fn has_no_stray_trade(column: Column, families: Families, figures: [Figure]) -> Bool {
   column.has_figures == (any figure in figures { figure.year == column.year })
-    and every family, units in column.by_family {
-      if units.value() != 0 {
-        column.has_figures and any id, code in families.codes {
-          families.has_member(family, id) and code.years.first <= column.year <= code.years.last
-        }
+    and every family, _ in column.by_family {
+      column.has_figures and any id, code in families.codes {
+        families.has_member(family, id) and code.years.first <= column.year <= code.years.last
       }
     }
 }
@@ -67,15 +79,8 @@ fn column_for(catalog: Catalog, families: Families, figures: [Figure], year: Int
   proved require families.codes == catalog.codes and families.years.has(year)
 
   claim if succeeds { has_no_stray_trade(result, families, figures) }
-  claim if succeeds {
-    result.year == year and result.by_family.size == families.count and adds_up(result, figures)
-  }
-
-  claim if succeeds {
-    every family, units in result.by_family {
-      units.value() == share(catalog, families, figures, year, family)
-    }
-  }
+  claim if succeeds { result.year == year and adds_up(result, figures) }
+  claim if succeeds { has_each_share(result, catalog, families, figures) }
 
   claim fails == any figure in figures {
     figure.year == year and catalog.find(figure.number, year) is none
@@ -83,13 +88,16 @@ fn column_for(catalog: Catalog, families: Families, figures: [Figure], year: Int
 
   has_figures = figures.any(figure => figure.year == year)
   zero = Integer.from_int(0)
-  var by_family = List.filled(families.count, zero), total = zero
+  var by_family = Map<FamilyId, Integer>(), total = zero
   for at, figure in figures {
     // Each figure so far has been counted once, and in its own family.
     invariant adds_up(Column { year, by_family, total, has_figures }, figures[..at])
-    invariant every family, units in by_family {
-      units.value() == share(catalog, families, figures[..at], year, family)
-    }
+    invariant has_each_share(
+      Column { year, by_family, total, has_figures },
+      catalog,
+      families,
+      figures[..at],
+    )
 
     if figure.year != year { continue }
     id = catalog.find(figure.number, year) else fail Mistake {
@@ -100,7 +108,8 @@ fn column_for(catalog: Catalog, families: Families, figures: [Figure], year: Int
     // So the panic below is never reached.
     prove families.of_code[id] is not none
     home = families.of_code[id] else panic("a code in force in the families' years has a family")
-    by_family[home] = by_family[home].add(figure.units)
+    edit units = by_family.get_or_insert(home, zero)
+    units = units.add(figure.units)
     total = total.add(figure.units)
   }
 
@@ -116,9 +125,12 @@ spec fn share(
   family: Int,
 ) -> Int {
   figures.sum(figure => {
-    is_member = catalog.find(figure.number, year) is some(id)
-      and families.of_code.get(id) is some(some(home))
-      and home == family
-    if figure.year == year and is_member { figure.units.value() } else { 0 }
+    is_counted = figure.year == year and is_under(catalog, families, figure, family)
+    if is_counted { figure.units.value() } else { 0 }
   })
+}
+
+// Whether a figure's number meant one of a family's codes in the figure's year.
+spec fn is_under(catalog: Catalog, families: Families, figure: Figure, family: Int) -> Bool {
+  catalog.find(figure.number, figure.year) is some(id) and families.has_member(family, id)
 }
