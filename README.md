@@ -72,6 +72,7 @@ any size, and are never rounded.
 | `--where NAME=TEXT` | Keeps the rows whose cell in that column is TEXT. Conditions on one column are alternatives, and every column that's named has to match. |
 | `--without NAME=TEXT` | Leaves out the rows that match, whatever `--where` says. |
 | `--value NAME` | Adds up that column in place of `value`. |
+| `--by NAME` | Prints a series for each group of the kept rows that have the same cells in the `--by` columns. Each row begins with its group's cells. |
 
 All but `--value` may be repeated. The first `=` ends NAME, and TEXT may be empty. Cells and TEXT
 are compared exactly, case included, after trimming spaces and tabs.

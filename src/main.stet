@@ -28,6 +28,7 @@ data SeriesOptions {
   wanted: List<Text>,    // keep the rows with this cell, or another that's given for its column
   unwanted: List<Text>,  // leave out the rows with this cell, whatever --where says
   value: List<Text>,     // add up this one column in place of `value`
+  by: List<Text>,        // print a series for each different cell in this column
   csv: Bool,             // print CSV in place of a table
 }
 
@@ -39,7 +40,8 @@ SeriesOptions is cli.Cli {
   to as "--to YEAR",
   wanted as "--where NAME=TEXT",
   unwanted as "--without NAME=TEXT",
-  value as "--value NAME"
+  value as "--value NAME",
+  by as "--by NAME"
 }
 
 type BadFile { name: Text, mistake: Mistake }
@@ -86,7 +88,7 @@ fn families_output(tables: cli.File, options: YearOptions) -> Text {
 }
 
 fn series_output(tables: cli.File, trade_file: cli.File, options: SeriesOptions) -> Text {
-  query = Query.new(options.wanted, options.unwanted, options.value)
+  query = Query.new(options.wanted, options.unwanted, options.value, options.by)
   history = read_history(tables)
   with_file(trade_file, text => {
     traded = trade.parse(text, query)

@@ -215,6 +215,11 @@ test "options that make no sense are refused before any file is read" with scena
     ("--without ''", "--without takes NAME=TEXT, but `` has no `=`"),
     ("--where YEAR=2020", "--where can't name `year`: set --from and --to"),
     ("--without 'year =2020'", "--without can't name `year`: set --from and --to"),
+    ("--by year", "--by can't name `year`"),
+    ("--by code", "--by can't name `code`"),
+    ("--by VALUE", "--by can't name `value`, which is added up"),
+    ("--by kg --value ' KG'", "--by can't name `kg`, which is added up"),
+    ("--by flow --by partner --by 'Flow '", "--by names `flow` twice"),
     ("--value Year", "--value can't name `year`"),
     ("--value ' code'", "--value can't name `code`"),
     ("--value kg --value tons", "--value can only be given once"),
@@ -305,5 +310,98 @@ test "conditions that match nothing, alone or together, are refused" with scenar
       == stopped(2, "the conditions together keep no row")
     expect run_series(flows, "--where reporter=DE")
       == stopped(1, "extract:1: no column is named `reporter`")
+  })
+}
+
+test "each group lists the families that it has a figure for, and its total" with scenarios {
+  with_tool(() => {
+    expect run_series(flows, "--by flow") == printed("""
+      flow    family   2020   2021  2022
+      export  F1        3.0    0.0     -
+      export  F2        0.0    0.0     -
+      export  total     3.0    0.0     -
+      import  F1        0.0    0.0  -2.0
+      import  F2      150.5  105.0   0.0
+      import  F3        7.0    9.0   0.0
+      import  F4          -      -  20.0
+      import  total   157.5  114.0  18.0
+
+      {small_families}
+      """)
+  })
+}
+
+test "CSV has the groups in order, and none whose figures are all in other years" with scenarios {
+  extract = """
+    Year, Flow ,PARTNER,Code,Value
+    2020,import,"Korea, Rep.",4407,10
+    2021,import,"Korea, Rep.",4408,4
+    2021,import,"Korea, Rep.",4409,8
+    2020,import, DE ,0901,1
+    2021,import,DE,0901,2
+    2021,export,DE,8517,5
+    2020,export,,8521,6
+    2021,import,de,0901,30
+    2022,import,PE,8521,0.25
+    """
+  with_tool(() => {
+    expect run_series(extract, "--by partner --by FLOW --to 2021 --csv") == printed("""
+      partner,flow,family,2020,2021,codes,changes
+      ,export,F3,6.00,,8517(2020-2022) 8521(2020),"2021 merger, line 7: 8521 -> 8517"
+      DE,export,F3,,5.00,8517(2020-2022) 8521(2020),"2021 merger, line 7: 8521 -> 8517"
+      DE,import,F1,1.00,2.00,0901(2020-2022),
+      "Korea, Rep.",import,F2,10.00,12.00,4407(2020) 4408(2021-2022) 4409(2021-2022),"2021 split, line 6: 4407 -> 4408 4409"
+      de,import,F1,,30.00,0901(2020-2022),
+      """)
+  })
+}
+
+test "the options work together, and an empty cell is a group too" with scenarios {
+  extract = """
+    year,partner,code,value,Net kg
+    2020,DE,4407,n/a,1.5
+    2020,,4407,12,2
+    2020,DE,0901,8,
+    2021,DE,4408,9,0.25
+    2021,DE,4409,,1
+    2021,Åland,8517,3,4
+    """
+  with_tool(() => {
+    expect run_series(extract, "--value 'net kg' --without 'net kg=' --by partner") == printed("""
+      partner  family  2020  2021
+      (blank)  F2      2.00     -
+      (blank)  total   2.00     -
+      DE       F2      1.50  1.25
+      DE       total   1.50  1.25
+      Åland    F3         -  4.00
+      Åland    total      -  4.00
+
+      3 families for 2020-2021
+      F1: 0901(2020-2022)
+      F2: 4407(2020) 4408(2021-2022) 4409(2021-2022)
+        2021 split, line 6: 4407 -> 4408 4409
+      F3: 8517(2020-2022) 8521(2020)
+        2021 merger, line 7: 8521 -> 8517
+      """)
+  })
+}
+
+test "with no kept figure in the chosen years, there are headings but no groups" with scenarios {
+  with_tool(() => {
+    expect run_series(flows, "--where flow=export --by partner --from 2022 --csv")
+      == printed("partner,family,2022,codes,changes")
+    expect run_series(flows, "--where flow=export --by partner --from 2022").stdout
+      .starts_with("partner  family  2022\n\n5 families for 2022\n")
+  })
+}
+
+test "a breakdown needs its column, and never drops a figure that has no family" with scenarios {
+  with_tool(() => {
+    expect run_series(flows, "--by reporter")
+      == stopped(1, "extract:1: no column is named `reporter`")
+    expect run_series("year,code,value,flow,Flow\n2020,0901,1,a,b", "--by flow")
+      == stopped(1, "extract:1: two columns are named `flow`")
+    expect run_series("{flows}\n2021,re-export,PE,8521,1", "--by flow")
+      == stopped(1, "extract:12: the tables have no code 8521 in 2021")
   })
 }

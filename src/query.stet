@@ -1,8 +1,8 @@
-// Which rows a series is asked to add up, and which of their columns.
+// Which rows a series is asked to add up, which of their columns, and in what groups.
 import unicode
 
 // Its columns are named as column_name gives them.
-pub data Query { conditions: List<Condition> = [], summed: Text = "value" }
+pub data Query { conditions: List<Condition> = [], summed: Text = "value", by: List<Text> = [] }
 
 pub data Condition { kind: Kind, column: Text, text: Text, written: Text }
 
@@ -26,14 +26,30 @@ const padding = ascii_set(" \t")
 pub fn trimmed(cell: Str) -> Str { cell.trim_chars(padding) }
 
 // Each parameter has every use of its option.
-pub fn Query.new(wanted: [Text] = [], unwanted: [Text] = [], value: [Text] = []) -> Query {
+pub fn Query.new(
+  wanted: [Text] = [],
+  unwanted: [Text] = [],
+  value: [Text] = [],
+  by: [Text] = [],
+) -> Query {
   conditions = wanted.map(written => Condition.parse(:wanted, written))
     + unwanted.map(written => Condition.parse(:unwanted, written))
 
   if value.size > 1 { fail BadQuery { message: "--value can only be given once" } }
   summed = column_name(value.first() else "value")
   if summed is "year" | "code" { fail BadQuery { message: "--value can't name `{summed}`" } }
-  Query { conditions, summed }
+
+  names = by.map(column_name)
+  for at, name in names {
+    if name is "year" | "code" { fail BadQuery { message: "--by can't name `{name}`" } }
+    if name == summed {
+      fail BadQuery { message: "--by can't name `{name}`, which is added up" }
+    }
+
+    if names[..at].has(name) { fail BadQuery { message: "--by names `{name}` twice" } }
+  }
+
+  Query { conditions, summed, by: names }
 }
 
 fn Condition.parse(kind: Kind, written: Str) -> Condition {

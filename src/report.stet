@@ -2,6 +2,7 @@
 import big { Integer }
 import csv
 import unicode
+import ./breakdown
 import ./catalog { Catalog, CodeId }
 import ./causes { Cause, Explanation }
 import ./families { Families, FamilyId }
@@ -38,43 +39,63 @@ pub fn groupings(history: History, families: Families) -> Text {
   text
 }
 
-// A table with a row for each family and a column for each year, and then the groupings.
+// A table with a row for each of a group's families, a row for its total and a column for each
+// year, and then the groupings.
 pub fn series_table(history: History, families: Families, traded: Trade) -> Text {
   proved require families.are_of(history)
 
-  columns = series.columns(history.catalog, families, traded.figures)
-  var rows: List<List<Text>> = [["family"] + columns.map(column => "{column.year}")]
-  for family, explanation in causes.explain(history, families) {
-    rows.push(
-      [family_name(family)]
-        + columns.map(column => family_cell(traded, column, family, explanation) else "-")
-    )
+  explanations = causes.explain(history, families)
+  var rows = List<List<Text>>()
+  rows.push(headings(families, traded))
+  for group in breakdown.groups(history.catalog, families, traded) {
+    labels: List<Text> = group.cells.map(cell => if cell.is_empty() { "(blank)" } else { cell })
+    for family in group.listed {
+      cells = group.columns.map(
+        column => family_cell(traded, column, family, explanations[family]) else "-"
+      )
+      rows.push(labels + [family_name(family)] + cells)
+    }
+
+    rows.push(labels + ["total"] + group.columns.map(column => total_cell(traded, column) else "-"))
   }
 
-  rows.push(["total"] + columns.map(column => total_cell(traded, column) else "-"))
-  alignments = [unicode.Align.left] + List.filled(columns.size, unicode.Align.right)
+  alignments = List.filled_by(rows[0].size, at => {
+    if at <= traded.query.by.size { unicode.Align.left } else { unicode.Align.right }
+  })
+
   "{unicode.format_table(rows, alignments)}\n{groupings(history, families)}"
 }
 
-// A row for each family, with its codes and changes. There's no row of totals, so that summing a
-// column doesn't count the trade twice.
+// A row for each of a group's families, with its codes and changes. There are no rows of totals, so
+// that summing a column doesn't count the trade twice.
 pub fn series_csv(history: History, families: Families, traded: Trade) -> Text {
   proved require families.are_of(history)
 
-  columns = series.columns(history.catalog, families, traded.figures)
+  explanations = causes.explain(history, families)
   var writer = csv.Writer.for_programs(',', line_ending: :lf)
-  writer.write_row(["family"] + columns.map(column => "{column.year}") + ["codes", "changes"])
-  for family, explanation in causes.explain(history, families) {
-    cells = columns.map(column => family_cell(traded, column, family, explanation) else "")
-    changes = explanation.causes.map(cause => cause_text(history.catalog, cause)).join("; ")
-    writer.write_row([family_name(family)] + cells + [members_text(explanation), changes])
+  writer.write_row(headings(families, traded) + ["codes", "changes"])
+  for group in breakdown.groups(history.catalog, families, traded) {
+    for family in group.listed {
+      explanation = explanations[family]
+      cells = group.columns.map(column => family_cell(traded, column, family, explanation) else "")
+      changes = explanation.causes.map(cause => cause_text(history.catalog, cause)).join("; ")
+      writer.write_row(
+        group.cells + [family_name(family)] + cells + [members_text(explanation), changes]
+      )
+    }
   }
 
   writer.take_text()
 }
 
-// A 0 would say that nothing was traded, so this is none if the year has no figures at all, or the
-// family had no code that year.
+fn headings(families: Families, traded: Trade) -> List<Text> {
+  var names = traded.query.by + ["family"]
+  for year in families.years.first..=families.years.last { names.push("{year}") }
+  names
+}
+
+// A 0 would say that nothing was traded, so this is none if the group has no figures that year, or
+// the family had no code that year.
 fn family_cell(traded: Trade, column: Column, family: FamilyId, explanation: Explanation) -> Text? {
   proved require adds_up(column, traded.figures)
   proved require if column.by_family.has(family) {

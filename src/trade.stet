@@ -9,7 +9,8 @@ import ./years { Span, Year }
 part proofs/trade
 
 // `units` counts in the last of the Trade's decimal places, so with two places 150 is 1.50.
-pub data Figure { line: Int, year: Year, number: Number, units: Integer }
+// `group` has the row's cells in the `--by` columns.
+pub data Figure { line: Int, year: Year, number: Number, units: Integer, group: List<Text> }
 
 pub type Trade {
   pub readonly query: Query,
@@ -28,7 +29,7 @@ pub type Trade {
   claim are_years_of(@rows, @years)
 
 // `value` is the cell in the summed column, and `matched` has the conditions that the row matches.
-data Row { year: Text, code: Text, value: Text, matched: List<ConditionId> }
+data Row { year: Text, code: Text, value: Text, group: List<Text>, matched: List<ConditionId> }
 
 spec fn are_years_of(rows: [Row], span: Span) -> Bool {
   (every row in rows { span.first <= value_of_digits(row.year, 10) <= span.last })
@@ -39,6 +40,7 @@ spec fn are_years_of(rows: [Row], span: Span) -> Bool {
 spec fn is_read_from(figure: Figure, places: Int, row: Row) -> Bool {
   figure.year == value_of_digits(row.year, 10)
     and figure.number == row.code
+    and figure.group == row.group
     and is_worth(row.value, figure.units.value(), places)
 }
 
@@ -81,7 +83,7 @@ pub fn parse(text: Str, query: Query = Query {}) -> Trade {
     number = Number.of(row.code) else fail Mistake { line, message: "`{row.code}` isn't a code" }
     (units, own_places) = parse_value(row.value)
       else fail Mistake { line, message: "`{row.value}` isn't a value, such as 1200 or -3.50" }
-    figures.push(Figure { line, year, number, units })
+    figures.push(Figure { line, year, number, units, group: row.group })
     written_places.push(own_places)
   })
 
@@ -129,6 +131,7 @@ fn each_row(text: Str, query: Query, handle: fn(Int, Row) fails Mistake) {
     year_at = find_column(names, "year", reader.line)
     code_at = find_column(names, "code", reader.line)
     value_at = find_column(names, query.summed, reader.line)
+    group_at = query.by.map(name => find_column(names, name, reader.line))
     tested_at = query.conditions.map(condition => find_column(names, condition.column, reader.line))
 
     while reader.next() {
@@ -145,6 +148,7 @@ fn each_row(text: Str, query: Query, handle: fn(Int, Row) fails Mistake) {
         year: trimmed(reader.row[year_at]),
         code: trimmed(reader.row[code_at]),
         value: trimmed(reader.row[value_at]),
+        group: group_at.map(at => copy trimmed(reader.row[at])),
         matched,
       })
     }

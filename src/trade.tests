@@ -31,7 +31,7 @@ test "columns are found by name, and rows may come in any order" {
   trade =
     parse("\u{feff}Partner, Value ,CODE,Year\r\n\"Korea, Rep.\", 7 ,01,2022\r\nPeru,1,01,2019\r\n")
   expect trade.figures[0]
-    == Figure { line: 2, year: 2022, number: "01", units: Integer.from_int(7) }
+    == Figure { line: 2, year: 2022, number: "01", units: Integer.from_int(7), group: [] }
   expect trade.years == Span { first: 2019, last: 2022 }
 }
 
