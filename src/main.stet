@@ -27,7 +27,7 @@ data SeriesOptions {
   to: Year?,             // the last year to compare
   wanted: List<Text>,    // keep the rows with this cell, or another that's given for its column
   unwanted: List<Text>,  // leave out the rows with this cell, whatever --where says
-  value: List<Text>,     // add up this one column in place of `value`
+  value: Text?,          // add up this column in place of `value`
   by: List<Text>,        // print a series for each different cell in this column
   csv: Bool,             // print CSV in place of a table
 }
@@ -87,8 +87,16 @@ fn families_output(tables: cli.File, options: YearOptions) -> Text {
   report.groupings(history, families_for(history, years))
 }
 
+// cli keeps only the last use of an option that isn't a List, and its help offers to repeat a List.
+fn times_given(option: Str) -> Size {
+  arguments = Env.args()
+  end = arguments.find_where(argument => argument == "--") else arguments.size
+  arguments[..end].count(argument => argument.cut('=').0 == option)
+}
+
 fn series_output(tables: cli.File, trade_file: cli.File, options: SeriesOptions) -> Text {
-  query = Query.new(options.wanted, options.unwanted, options.value, options.by)
+  if times_given("--value") > 1 { fail BadQuery { message: "--value can only be given once" } }
+  query = Query.new(options.wanted, options.unwanted, options.value else "value", options.by)
   history = read_history(tables)
   with_file(trade_file, text => {
     traded = trade.parse(text, query)

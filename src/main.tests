@@ -223,6 +223,7 @@ test "options that make no sense are refused before any file is read" with scena
     ("--value Year", "--value can't name `year`"),
     ("--value ' code'", "--value can't name `code`"),
     ("--value kg --value tons", "--value can only be given once"),
+    ("--value=kg --csv --value=kg", "--value can only be given once"),
   )
   with_tool(() => {
     expect run_command("series missing missing {options}") == stopped(2, message)
@@ -403,5 +404,12 @@ test "a breakdown needs its column, and never drops a figure that has no family"
       == stopped(1, "extract:1: two columns are named `flow`")
     expect run_series("{flows}\n2021,re-export,PE,8521,1", "--by flow")
       == stopped(1, "extract:12: the tables have no code 8521 in 2021")
+  })
+}
+
+test "the help offers to repeat every option that takes a NAME, but --value" with scenarios {
+  with_tool(() => {
+    lines = run_command("series --help").stdout.lines().filter(line => line.contains("repeated"))
+    expect lines.filter_map(line => line.words().first()) == ["--where", "--without", "--by"]
   })
 }

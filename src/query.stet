@@ -25,18 +25,17 @@ const padding = ascii_set(" \t")
 // The form in which a cell, or a condition's text, is read.
 pub fn trimmed(cell: Str) -> Str { cell.trim_chars(padding) }
 
-// Each parameter has every use of its option.
+// Takes the options as they were written.
 pub fn Query.new(
   wanted: [Text] = [],
   unwanted: [Text] = [],
-  value: [Text] = [],
+  value: Str = "value",
   by: [Text] = [],
 ) -> Query {
   conditions = wanted.map(written => Condition.parse(:wanted, written))
     + unwanted.map(written => Condition.parse(:unwanted, written))
 
-  if value.size > 1 { fail BadQuery { message: "--value can only be given once" } }
-  summed = column_name(value.first() else "value")
+  summed = column_name(value)
   if summed is "year" | "code" { fail BadQuery { message: "--value can't name `{summed}`" } }
 
   names = by.map(column_name)
