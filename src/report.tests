@@ -1,6 +1,7 @@
 import decimal
 import random
 import ./old_reader { FullLink, OldReader }
+import ./query { BadQuery, Query }
 import ./samples
 import ./years { Span }
 
@@ -133,4 +134,116 @@ test "a family is printed with all its changes" (seed: u64, one: SampleYear, oth
       expect as_csv.lines()[at + 1].ends_with(",{codes.join(" ")},{cell}")
     }
   }
+}
+
+// A sale's cells in the columns c0, c1 and c2.
+data Tagged { sale: Sale, tags: List<Text> }
+data Choice { is_wanted: Bool, column: Size, tag: Text }
+
+// These sort in another order by UTF-16, by a dictionary, or if a group's cells are joined.
+const tags: List<Text> = ["", "a", "a b", "B", "é", "\u{ff5e}", "\u{1f600}"]
+
+fn is_kept_by_hand(row: Tagged, choices: [Choice]) -> Bool {
+  for column, tag in row.tags {
+    named = choices.filter(choice => choice.column == column)
+    if named.any(choice => not choice.is_wanted and choice.tag == tag) { return false }
+    allowed = named.filter(choice => choice.is_wanted).map(choice => copy choice.tag)
+    if not (allowed.is_empty() or allowed.has(tag)) { return false }
+  }
+
+  true
+}
+
+// The rows that should be left out have a code and an amount that can't be read.
+fn extract_of(rows: [Tagged], choices: [Choice]) -> Text {
+  lines = rows.map(row => {
+    figure = "{row.sale.number},{decimal.text(row.sale.cents, 2)}"
+    "{row.sale.year},{row.tags.join(" ,\t")},{if is_kept_by_hand(row, choices) { figure } else { "TOTAL,n/a" }}"
+  })
+
+  "year,c0,c1,c2,code,kg\n{lines.join("\n")}"
+}
+
+fn query_of(choices: [Choice], by: [Size]) -> Query {
+  Query.new(
+    choices.filter(choice => choice.is_wanted).map(choice => "c{choice.column}={choice.tag}"),
+    choices.filter(choice => not choice.is_wanted).map(choice => "c{choice.column}={choice.tag}"),
+    "kg",
+    by.map(column => "c{column}"),
+  )
+}
+
+// Returns each group's cells and sales, in order.
+fn groups_by_hand(rows: [Tagged], by: [Size]) -> List<(List<Text>, List<Sale>)> {
+  keys = rows.map(row => by.map(column => copy row.tags[column]))
+  in_order =
+    Set.of(keys).keys().sorted_by(key => key.map(cell => cell.char_list().map(c => Int(c))))
+  in_order.map(key => {
+    var sales = List<Sale>()
+    for at, row in rows {
+      if keys[at] == key { sales.push(row.sale) }
+    }
+
+    (key, sales)
+  })
+}
+
+test "chosen rows and groups match sums by hand" (seed: u64, one: SampleYear, other: SampleYear) {
+  tables = samples.random_tables(seed, _ => {})
+  var rng = random.new(seed), by: List<Size> = [0, 1, 2]
+  rng.shuffle(edit by)
+  by.truncate(rng.below(4))
+  rows = random_sales(seed, tables).map(sale => {
+    Tagged { sale, tags: List.filled_by(3, column => copy tags[rng.below(3 + 2 * column)]) }
+  })
+
+  choices = List.filled_by(rng.below(5), _ => {
+    column = rng.below(3)
+    Choice { is_wanted: rng.below(3) > 0, column, tag: tags[rng.below(3 + 2 * column)] }
+  })
+
+  kept = rows.filter(row => is_kept_by_hand(row, choices))
+  has_slip = choices.any(choice => rows.all(row => row.tags[choice.column] != choice.tag))
+  if has_slip or kept.is_empty() {
+    expect trade.parse(extract_of(rows, choices), query_of(choices, by)) fails BadQuery { .. }
+    return
+  }
+
+  traded = trade.parse(extract_of(rows, choices), query_of(choices, by))
+  years = rows.map(row => row.sale.year)
+  expect years.min() == traded.years.first and years.max() == traded.years.last
+
+  read = history.read(tables)
+  span = Span { first: min(one, other), last: max(one, other) }
+  chosen = List.filled_by(span.last - span.first + 1, at => span.first + at)
+  grouped = Families.new(read.catalog.codes, read.links(), span)
+  members = causes.explain(read, grouped).map(members_text)
+  all_codes = members.flat_map(codes => codes.words().list())
+
+  heading = by.map(column => "c{column}") + ["family"] + chosen.map(year => "{year}")
+  var in_csv = List<List<Text>>(), in_table = List<Text>()
+  in_csv.push(heading + ["codes"])
+  in_table.push(heading.join(" "))
+  for (key, sales) in groups_by_hand(kept, by) {
+    traded_codes = sales.filter(sale => span.has(sale.year)).map(sale => copy sale.code)
+    if not by.is_empty() and traded_codes.is_empty() { continue }
+    label = key.map(cell => if cell == "" { "(blank) " } else { "{cell} " }).join("")
+    for at, text in members {
+      codes = text.words().list()
+      if not by.is_empty() and not codes.any(code => traded_codes.has(code)) { continue }
+      cells = chosen.map(year => cell_by_hand(sales, codes, year))
+      in_csv.push(key + ["F{at + 1}"] + cells.map(cell => cell else "") + [copy text])
+      in_table.push("{label}F{at + 1} {cells.map(cell => cell else "-").join(" ")}")
+    }
+
+    totals = chosen.map(year => cell_by_hand(sales, all_codes, year) else "-")
+    in_table.push("{label}total {totals.join(" ")}")
+  }
+
+  as_csv = csv.rows(series_csv(read, grouped, traded), ',')
+  expect as_csv.map(row => copy row[..row.size - 1]) == in_csv
+  as_table = series_table(read, grouped, traded)
+  (table_part, list_part) = as_table.cut_text("\n\n")
+  expect table_part.lines().map(line => line.words().list().join(" ")) == in_table
+  expect list_part == groupings(read, grouped)
 }
