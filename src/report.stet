@@ -72,20 +72,23 @@ pub fn series_csv(history: History, families: Families, traded: Trade) -> Text {
   proved require families.are_of(history)
 
   explanations = causes.explain(history, families)
+  descriptions = explanations.map(explanation => codes_and_changes(history.catalog, explanation))
   var writer = csv.Writer.for_programs(',', line_ending: :lf)
   writer.write_row(headings(families, traded) + ["codes", "changes"])
   for group in breakdown.groups(history.catalog, families, traded) {
     for family in group.listed {
       explanation = explanations[family]
       cells = group.columns.map(column => family_cell(traded, column, family, explanation) else "")
-      changes = explanation.causes.map(cause => cause_text(history.catalog, cause)).join("; ")
-      writer.write_row(
-        group.cells + [family_name(family)] + cells + [members_text(explanation), changes]
-      )
+      writer.write_row(group.cells + [family_name(family)] + cells + descriptions[family])
     }
   }
 
   writer.take_text()
+}
+
+fn codes_and_changes(catalog: Catalog, explanation: Explanation) -> List<Text> {
+  changes = explanation.causes.map(cause => cause_text(catalog, cause))
+  [members_text(explanation), changes.join("; ")]
 }
 
 fn headings(families: Families, traded: Trade) -> List<Text> {
@@ -99,23 +102,23 @@ fn headings(families: Families, traded: Trade) -> List<Text> {
 fn family_cell(traded: Trade, column: Column, family: FamilyId, explanation: Explanation) -> Text? {
   proved require adds_up(column, traded.figures)
   proved require if column.by_family.has(family) {
-    column.has_figures and any code in explanation.members { code.years.has(column.year) }
+    any code in explanation.members { code.years.has(column.year) }
   }
 
   claim shows(result, column.units_of(family), traded.places)
 
   is_in_force = explanation.members.any(code => code.years.has(column.year))
-  if not (column.has_figures and is_in_force) { return none }
+  if not (column.has_figures() and is_in_force) { return none }
   value_text(column.by_family.get(family) else Integer.from_int(0), traded.places)
 }
 
 fn total_cell(traded: Trade, column: Column) -> Text? {
   proved require adds_up(column, traded.figures)
-  proved require column.has_figures or column.total.value() == 0
+  proved require column.has_figures() or column.total.value() == 0
 
   claim shows(result, column.total.value(), traded.places)
 
-  if column.has_figures { value_text(column.total, traded.places) } else { none }
+  if column.has_figures() { value_text(column.total, traded.places) } else { none }
 }
 
 // A cell has the exact amount, and a blank one never hides any trade.

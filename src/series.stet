@@ -7,7 +7,9 @@ import ./trade { Figure }
 
 // One year of the series. `by_family` has only the families with a figure, so that a column of a
 // few figures is cheap, however many families there are.
-pub data Column { year: Int, by_family: Map<FamilyId, Integer>, total: Integer, has_figures: Bool }
+pub data Column { year: Int, by_family: Map<FamilyId, Integer>, total: Integer }
+
+pub fn Column.has_figures(self) -> Bool { not @by_family.is_empty() }
 
 pub spec fn Column.units_of(self, family: FamilyId) -> Int {
   if @by_family.get(family) is some(units) { units.value() } else { 0 }
@@ -67,9 +69,9 @@ spec fn has_each_share(
 
 // A family has trade only in a year that has figures, and in which one of its codes was in force.
 spec fn has_no_stray_trade(column: Column, families: Families, figures: [Figure]) -> Bool {
-  column.has_figures == (any figure in figures { figure.year == column.year })
+  column.has_figures() == (any figure in figures { figure.year == column.year })
     and every family, _ in column.by_family {
-      column.has_figures and any id, code in families.codes {
+      any id, code in families.codes {
         families.has_member(family, id) and code.years.first <= column.year <= code.years.last
       }
     }
@@ -86,18 +88,12 @@ fn column_for(catalog: Catalog, families: Families, figures: [Figure], year: Int
     figure.year == year and catalog.find(figure.number, year) is none
   }
 
-  has_figures = figures.any(figure => figure.year == year)
   zero = Integer.from_int(0)
   var by_family = Map<FamilyId, Integer>(), total = zero
   for at, figure in figures {
     // Each figure so far has been counted once, and in its own family.
-    invariant adds_up(Column { year, by_family, total, has_figures }, figures[..at])
-    invariant has_each_share(
-      Column { year, by_family, total, has_figures },
-      catalog,
-      families,
-      figures[..at],
-    )
+    invariant adds_up(Column { year, by_family, total }, figures[..at])
+    invariant has_each_share(Column { year, by_family, total }, catalog, families, figures[..at])
 
     if figure.year != year { continue }
     id = catalog.find(figure.number, year) else fail Mistake {
@@ -113,7 +109,7 @@ fn column_for(catalog: Catalog, families: Families, figures: [Figure], year: Int
     total = total.add(figure.units)
   }
 
-  Column { year, by_family, total, has_figures }
+  Column { year, by_family, total }
 }
 
 // A year's trade under the numbers that meant one of a family's codes in that year.
