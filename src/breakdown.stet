@@ -1,8 +1,10 @@
 // Breaks a series down into groups, by the cells in the `--by` columns.
 import ./catalog { Catalog }
 import ./families { Families, FamilyId }
-import ./series { Column }
-import ./trade { Trade }
+import ./series { Column, has_unknown_code, is_series_of, share }
+import ./trade { Figure, Trade }
+
+part proofs/breakdown
 
 // `listed` has the families that get a row.
 pub data Group { cells: List<Text>, listed: List<FamilyId>, columns: List<Column> }
@@ -12,24 +14,161 @@ pub data Group { cells: List<Text>, listed: List<FamilyId>, columns: List<Column
 pub fn groups(catalog: Catalog, families: Families, traded: Trade) -> List<Group> {
   proved require families.codes == catalog.codes
 
-  if traded.query.by.is_empty() {
-    listed = List.filled_by(families.count, family => FamilyId(family))
-    return [Group { cells: [], listed, columns: series.columns(catalog, families, traded.figures) }]
+  claim if succeeds {
+    every group in result { is_right(group, catalog, families, traded) }
   }
 
-  var all = List<Group>()
-  for cells, figures in traded.figures.group_by(figure => figure.group) {
-    columns = series.columns(catalog, families, figures)
-    listed = families_with_figures(columns)
-    if not listed.is_empty() { all.push(Group { cells, listed, columns }) }
+  claim if succeeds {
+    are_in_order(result) and has_every_figure(result, families, traded.figures)
   }
 
-  // Text is ordered by its UTF-8 bytes, which is the order of its code points.
-  all.sort_by(group => group.cells[..])
+  claim if succeeds { add_up(result, catalog, families, traded.figures) }
+  claim fails == has_unknown_code(catalog, families, traded.figures)
+
+  all = if traded.query.by.is_empty() {
+    [whole(catalog, families, traded)]
+  } else {
+    by_cells(catalog, families, traded)
+  }
+
+  proof groups_add_up(all, catalog, families, traded)
   all
 }
 
+fn whole(catalog: Catalog, families: Families, traded: Trade) -> Group {
+  proved require families.codes == catalog.codes and traded.query.by.is_empty()
+
+  claim if succeeds {
+    result.cells.is_empty() and is_right(result, catalog, families, traded)
+  }
+
+  claim fails == has_unknown_code(catalog, families, traded.figures)
+
+  listed = List.filled_by(families.count, family => FamilyId(family))
+  prove every family in 0..families.count { listed[family] == family and listed.has(family) }
+  prove traded.figures_in([]) == traded.figures
+  Group { cells: [], listed, columns: series.columns(catalog, families, traded.figures) }
+}
+
+fn by_cells(catalog: Catalog, families: Families, traded: Trade) -> List<Group> {
+  proved require families.codes == catalog.codes and not traded.query.by.is_empty()
+
+  claim if succeeds {
+    every group in result { is_right(group, catalog, families, traded) }
+  }
+
+  claim if succeeds {
+    are_in_order(result) and has_every_figure(result, families, traded.figures)
+  }
+
+  claim fails == has_unknown_code(catalog, families, traded.figures)
+
+  var all = List<Group>()
+  parts = traded.figures.group_by(figure => figure.group)
+  for cells, figures in parts {
+    invariant every group in all { is_right(group, catalog, families, traded) }
+    invariant every group in all { not _rest.has(group.cells) }
+    invariant every j in 0..all.size {
+      every i in 0..j { all[i].cells != all[j].cells }
+    }
+
+    invariant every figure in traded.figures {
+      if families.years.has(figure.year) and not _rest.has(figure.group) {
+        catalog.find(figure.number, figure.year) is not none
+          and any group in all { group.cells == figure.group }
+      }
+    }
+
+    prove figures == traded.figures_in(cells)
+    prove every figure in traded.figures {
+      if figure.group == cells { figures.has(figure) }
+    }
+
+    columns = series.columns(catalog, families, figures)
+    listed = families_with_figures(columns)
+    proof figures_have_a_family(columns, catalog, families, figures)
+    if not listed.is_empty() { all.push(Group { cells, listed, columns }) }
+  }
+
+  put_in_order(edit all)
+  all
+}
+
+fn put_in_order(edit all: List<Group>) {
+  proved require every j in 0..all.size {
+    every i in 0..j { all[i].cells != all[j].cells }
+  }
+
+  claim are_in_order(all) and is_permutation(all, old all)
+
+  // Text is ordered by its UTF-8 bytes, which is the order of its code points.
+  all.sort_by(group => group.cells[..])
+  prove every j in 0..all.size {
+    every i in 0..j { all[i].cells != all[j].cells }
+  }
+
+  prove every j in 0..all.size {
+    every i in 0..j { all[i].cells <= all[j].cells }
+  }
+}
+
+// A group is the series of just its own figures, and lists the families that it should.
+spec fn is_right(group: Group, catalog: Catalog, families: Families, traded: Trade) -> Bool {
+  is_series_of(group.columns, catalog, families, traded.figures_in(group.cells))
+    and lists_its_families(group, families, traded)
+}
+
+// So no two have the same cells.
+spec fn are_in_order(all: [Group]) -> Bool {
+  every j in 0..all.size {
+    every i in 0..j { all[i].cells < all[j].cells }
+  }
+}
+
+spec fn has_every_figure(all: [Group], families: Families, figures: [Figure]) -> Bool {
+  every figure in figures {
+    if families.years.first <= figure.year <= families.years.last {
+      any group in all { group.cells == figure.group }
+    }
+  }
+}
+
+// For each family and year, the groups' rows add up to what all of the figures give.
+spec fn add_up(all: [Group], catalog: Catalog, families: Families, figures: [Figure]) -> Bool {
+  every year in families.years.first..=families.years.last {
+    every family: FamilyId {
+      all.sum(group => group.shown(family, year - families.years.first))
+        == share(catalog, families, figures, year, family)
+    }
+  }
+}
+
+// What a group's rows show for a family in one of the columns.
+spec fn Group.shown(self, family: FamilyId, at: Int) -> Int {
+  if @listed.has(family) and @columns.get(at) is some(column) { column.units_of(family) } else { 0 }
+}
+
+// A group lists each family that it has a figure for, in order and once each. With `--by` it lists
+// no others, and isn't empty.
+spec fn lists_its_families(group: Group, families: Families, traded: Trade) -> Bool {
+  (every at in 1..group.listed.size { group.listed[at - 1] < group.listed[at] })
+    and (traded.query.by.is_empty() or not group.listed.is_empty())
+    and every family: FamilyId {
+      group.listed.has(family)
+        == if traded.query.by.is_empty() {
+          family < families.count
+        } else {
+          any column in group.columns { column.by_family.has(family) }
+        }
+    }
+}
+
 fn families_with_figures(columns: [Column]) -> List<FamilyId> {
+  claim every at in 1..result.size { result[at - 1] < result[at] }
+  claim every family: FamilyId {
+    result.has(family) == any column in columns { column.by_family.has(family) }
+  }
+
   var found = columns.flat_map(column => column.by_family.keys())
   found.sort()
   found.dedup()

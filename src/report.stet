@@ -2,13 +2,15 @@
 import big { Integer }
 import csv
 import unicode
-import ./breakdown
+import ./breakdown { Group }
 import ./catalog { Catalog, CodeId }
 import ./causes { Cause, Explanation }
 import ./families { Families, FamilyId }
 import ./history { History }
-import ./series { Column, adds_up }
+import ./series { Column, adds_up, is_series_of }
 import ./trade { Trade, is_worth, value_text }
+
+part proofs/report
 
 pub fn agreement(history: History) -> Text {
   codes = history.catalog.codes.size.with_noun("code", "codes")
@@ -50,13 +52,16 @@ pub fn series_table(history: History, families: Families, traded: Trade) -> Text
   for group in breakdown.groups(history.catalog, families, traded) {
     labels: List<Text> = group.cells.map(cell => if cell.is_empty() { "(blank)" } else { cell })
     for family in group.listed {
+      proof trade_has_a_code(history, families, traded, group, family, explanations[family])
       cells = group.columns.map(
-        column => family_cell(traded, column, family, explanations[family]) else "-"
+        column => family_cell(traded, group, column, family, explanations[family]) else "-"
       )
       rows.push(labels + [family_name(family)] + cells)
     }
 
-    rows.push(labels + ["total"] + group.columns.map(column => total_cell(traded, column) else "-"))
+    rows.push(
+      labels + ["total"] + group.columns.map(column => total_cell(traded, group, column) else "-")
+    )
   }
 
   alignments = List.filled_by(rows[0].size, at => {
@@ -77,8 +82,10 @@ pub fn series_csv(history: History, families: Families, traded: Trade) -> Text {
   writer.write_row(headings(families, traded) + ["codes", "changes"])
   for group in breakdown.groups(history.catalog, families, traded) {
     for family in group.listed {
-      explanation = explanations[family]
-      cells = group.columns.map(column => family_cell(traded, column, family, explanation) else "")
+      proof trade_has_a_code(history, families, traded, group, family, explanations[family])
+      cells = group.columns.map(
+        column => family_cell(traded, group, column, family, explanations[family]) else ""
+      )
       writer.write_row(group.cells + [family_name(family)] + cells + descriptions[family])
     }
   }
@@ -99,8 +106,14 @@ fn headings(families: Families, traded: Trade) -> List<Text> {
 
 // A 0 would say that nothing was traded, so this is none if the group has no figures that year, or
 // the family had no code that year.
-fn family_cell(traded: Trade, column: Column, family: FamilyId, explanation: Explanation) -> Text? {
-  proved require adds_up(column, traded.figures)
+fn family_cell(
+  traded: Trade,
+  group: Group,
+  column: Column,
+  family: FamilyId,
+  explanation: Explanation,
+) -> Text? {
+  proved require adds_up(column, traded.figures_in(group.cells))
   proved require if column.by_family.has(family) {
     any code in explanation.members { code.years.has(column.year) }
   }
@@ -112,8 +125,8 @@ fn family_cell(traded: Trade, column: Column, family: FamilyId, explanation: Exp
   value_text(column.by_family.get(family) else Integer.from_int(0), traded.places)
 }
 
-fn total_cell(traded: Trade, column: Column) -> Text? {
-  proved require adds_up(column, traded.figures)
+fn total_cell(traded: Trade, group: Group, column: Column) -> Text? {
+  proved require adds_up(column, traded.figures_in(group.cells))
   proved require column.has_figures() or column.total.value() == 0
 
   claim shows(result, column.total.value(), traded.places)

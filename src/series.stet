@@ -19,24 +19,8 @@ pub spec fn Column.units_of(self, family: FamilyId) -> Int {
 pub fn columns(catalog: Catalog, families: Families, figures: [Figure]) -> List<Column> {
   proved require families.codes == catalog.codes
 
-  claim if succeeds {
-    result.size == families.years.last - families.years.first + 1 and every at, column in result {
-      column.year == families.years.first + at and adds_up(column, figures)
-    }
-  }
-
-  claim if succeeds {
-    every column in result { has_each_share(column, catalog, families, figures) }
-  }
-
-  claim if succeeds {
-    every column in result { has_no_stray_trade(column, families, figures) }
-  }
-
-  claim fails == any figure in figures {
-    families.years.first <= figure.year <= families.years.last
-      and catalog.find(figure.number, figure.year) is none
-  }
+  claim if succeeds { is_series_of(result, catalog, families, figures) }
+  claim fails == has_unknown_code(catalog, families, figures)
 
   var all = List<Column>()
   for year in families.years.first..families.years.last + 1 {
@@ -44,6 +28,27 @@ pub fn columns(catalog: Catalog, families: Families, figures: [Figure]) -> List<
   }
 
   all
+}
+
+pub spec fn has_unknown_code(catalog: Catalog, families: Families, figures: [Figure]) -> Bool {
+  any figure in figures {
+    families.years.first <= figure.year <= families.years.last
+      and catalog.find(figure.number, figure.year) is none
+  }
+}
+
+pub spec fn is_series_of(
+  all: [Column],
+  catalog: Catalog,
+  families: Families,
+  figures: [Figure],
+) -> Bool {
+  all.size == families.years.last - families.years.first + 1 and every at, column in all {
+    column.year == families.years.first + at
+      and adds_up(column, figures)
+      and has_each_share(column, catalog, families, figures)
+      and has_no_stray_trade(column, families, figures)
+  }
 }
 
 // A year's family totals, and the total that's printed below them, are exactly that year's trade.
@@ -113,7 +118,7 @@ fn column_for(catalog: Catalog, families: Families, figures: [Figure], year: Int
 }
 
 // A year's trade under the numbers that meant one of a family's codes in that year.
-spec fn share(
+pub spec fn share(
   catalog: Catalog,
   families: Families,
   figures: [Figure],

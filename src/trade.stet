@@ -25,8 +25,14 @@ pub type Trade {
   claim @figures.size == @kept.size
     and every at, figure in @figures { is_read_from(figure, @places, @kept[at]) }
   claim any row in @kept { places_of(row.value) == @places }
+  claim every figure in @figures { figure.group.size == @query.by.size }
   // The years run from the earliest row's to the latest's, whether those are kept or not.
   claim are_years_of(@rows, @years)
+
+// The figures of one group. With no `--by` and no cells, that's all of them.
+pub spec fn Trade.figures_in(self, cells: [Text]) -> [Figure] {
+  @figures.filter(figure => figure.group == cells)
+}
 
 // `value` is the cell in the summed column, and `matched` has the conditions that the row matches.
 data Row { year: Text, code: Text, value: Text, group: List<Text>, matched: List<ConditionId> }
@@ -71,6 +77,7 @@ pub fn parse(text: Str, query: Query = Query {}) -> Trade {
     invariant kept == rows.filter(each => is_kept(query.conditions, each.matched))
     invariant figures.size == kept.size and written_places.size == kept.size
     invariant every at, figure in figures { is_read_from(figure, written_places[at], kept[at]) }
+    invariant every figure in figures { figure.group.size == query.by.size }
     invariant if span is some(so_far) { are_years_of(rows, so_far) } else { rows.is_empty() }
 
     note_row(edit rows, row)
