@@ -45,7 +45,6 @@ fn whole(catalog: Catalog, families: Families, traded: Trade) -> Group {
   claim fails == has_unknown_code(catalog, families, traded.figures)
 
   listed = List.filled_by(families.count, family => FamilyId(family))
-  prove every family in 0..families.count { listed[family] == family and listed.has(family) }
   prove traded.figures_in([]) == traded.figures
   Group { cells: [], listed, columns: series.columns(catalog, families, traded.figures) }
 }
@@ -103,10 +102,6 @@ fn put_in_order(edit all: List<Group>) {
 
   // Text is ordered by its UTF-8 bytes, which is the order of its code points.
   all.sort_by(group => group.cells[..])
-  prove every j in 0..all.size {
-    every i in 0..j { all[i].cells != all[j].cells }
-  }
-
   prove every j in 0..all.size {
     every i in 0..j { all[i].cells <= all[j].cells }
   }

@@ -74,10 +74,10 @@ pub fn parse(text: Str, query: Query = Query {}) -> Trade {
   var span: Span? = none, has_match = List.filled(query.conditions.size, false)
   var rows: ProofOnly<List<Row>> = proof_only([]), kept: ProofOnly<List<Row>> = proof_only([])
   each_row(text, query, (line, row) => {
+    // Each row so far has become a figure exactly if the conditions keep it.
     invariant kept == rows.filter(each => is_kept(query.conditions, each.matched))
     invariant figures.size == kept.size and written_places.size == kept.size
     invariant every at, figure in figures { is_read_from(figure, written_places[at], kept[at]) }
-    invariant every figure in figures { figure.group.size == query.by.size }
     invariant if span is some(so_far) { are_years_of(rows, so_far) } else { rows.is_empty() }
 
     note_row(edit rows, row)

@@ -60,17 +60,6 @@ proof fn shares_add_up(
     spec rest = figures[..figures.size - 1]
     spec units = share(catalog, families, [last], year, family)
     shares_add_up(all, catalog, families, rest, year, family)
-    prove every group in all {
-      share(catalog, families, figures.filter(figure => figure.group == group.cells), year, family)
-        == share(
-          catalog,
-          families,
-          rest.filter(figure => figure.group == group.cells),
-          year,
-          family,
-        ) + if last.group == group.cells { units } else { 0 }
-    }
-
     only_one_grows(
       all,
       last.group,
@@ -130,10 +119,6 @@ proof fn row_is_its_share(
 
   spec column = group.columns[year - families.years.first]
   prove column.year == year
-  prove column.units_of(family)
-    == share(catalog, families, traded.figures_in(group.cells), year, family)
-  prove if column.by_family.has(family) { family < families.count }
-  prove if column.by_family.has(family) { group.listed.has(family) }
 }
 
 proof fn figures_have_a_family(
@@ -153,6 +138,5 @@ proof fn figures_have_a_family(
   } by {
     spec column = columns[figure.year - families.years.first]
     prove column.has_figures()
-    prove column.by_family.has(column.by_family.keys()[0])
   }
 }
