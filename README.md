@@ -41,7 +41,8 @@ The last one prints this. Each code has the years in which it was in force, and 
 
 `families` covers the tables' years and `series` the figures' years, unless you give `--from` or
 `--to`. The exit code is 1 for a mistake on a line of a file, and 3 if the readers disagree. It's 2
-for wrong options or years, a file that can't be read as UTF-8, or output that can't be written.
+for wrong options, conditions or years, a file that can't be read as UTF-8, or output that can't be
+written.
 
 ## Change tables
 One UTF-8 file has a table for every year, in order, as in `example/tables.txt`. The first table
@@ -75,7 +76,13 @@ any size, and are never rounded.
 | `--by NAME` | Prints a series for each group of the kept rows that have the same cells in the `--by` columns. Each row begins with its group's cells. |
 
 All but `--value` may be repeated. The first `=` ends NAME, and TEXT may be empty. Cells and TEXT
-are compared exactly, case included, after trimming spaces and tabs.
+are compared exactly, case included, after trimming spaces and tabs. So this gives each partner's
+imports by weight, without the subtotals:
+
+    tmp/main series tables.txt extract.csv --where flow=import --by partner --value 'net kg' \
+      --without partner=World --without code=TOTAL
+
+A condition that matches no row is refused as a slip. NOTES.md has the other refusals.
 
 ## What's proved, and what's tested
 The proofs start from the tables as they were parsed, and from the rows that were taken from the CSV.
@@ -92,10 +99,17 @@ They end at each family's lists of codes and changes, and at the text of each va
   that a report is given were made from all of its tables' links.
 - **Changes.** A family's list has every rule that links two of its codes within the years, and no
   other rule.
+- **Kept rows.** Given which conditions each row matches, a row is kept exactly if it matches no
+  `--without`, and a `--where` on each column that one names. Each kept row is one figure, and no
+  other row is. The figures' years run from the earliest row to the latest, kept or not.
 - **Totals.** Each figure is worth exactly what its row says, whatever its decimal places. A
   family's total for a year is the sum of the figures under its codes of that year, and the
   families' totals add up exactly to the year's figures. A figure in a chosen year is refused if
   its number wasn't in force. A cell's text is its exact amount, and a blank cell hides no trade.
+- **Groups.** Each figure in the chosen years is in just one group, the one with its row's cells,
+  and all that's said of totals holds for each group and its own figures. For each family and year,
+  the groups add up exactly to the total of all the figures, which is what's given without `--by`.
+  The groups are in order, and each lists just the families that it has a figure for, once each.
 
 Checked on every run: the two readers find the same codes, with the same years, and the same links.
 It's proved that both are given the same text, that the check passes only if they agree, that no
@@ -105,16 +119,23 @@ a mistake that both readers make.
 
 Only tested:
 - Parsing the tables' lines, and splitting the CSV into rows and cells.
-- Finding the three columns, and that no row is skipped on its way to becoming a figure.
-- Which files are refused as mistakes, apart from the case above, and that all others are accepted.
+- Finding the columns, trimming their cells, comparing a cell with a condition's text, and that no
+  row is skipped before the conditions are applied to it.
+- Which files and conditions are refused, apart from the case above, and that all others are accepted.
 - Reading the options and the files that they name, and choosing the years.
 - Calling a change a split, a merger or a renumbering.
-- Wording the lists, listing each link just once, and putting each cell in its row and column.
+- Wording the lists, listing each link just once, and putting each cell in its row and column, with
+  its group's cells before it.
+- Whether a cell with no trade is blank or 0.
 - All of the Python.
 
-The tests run both readers on random tables, and check the reports for random figures against plain
-sums and the old reader's links. They also run the built program on 10,000 codes a year for 35 years
-with a million figures. That run takes about 2 seconds and 200 MB.
+The tests run both readers on random tables, and check the reports for random figures, conditions and
+groups against plain sums and the old reader's links. They also run the built program on 10,000 codes
+a year for 35 years with a million figures. That run takes about 2 seconds and 220 MB.
+
+A breakdown costs about as much as it prints. The tests' million rows in 400 groups, over 10 years,
+take about 5 seconds and 850 MB as a table. Over 35 years, that's 490 MB of table, and takes about
+10 seconds and 2 GB. As CSV it needs less than half of that memory.
 
 Each million links takes about 10 seconds and 400 MB, and a rule has one for every pair of a source
 and a target. So `85* -> 85*` over 3,000 codes takes a minute and a half and 3.5 GB, and `* -> *`
