@@ -109,7 +109,8 @@ They end at each family's lists of codes and changes, and at the text of each va
 - **Groups.** Each figure in the chosen years is in just one group, the one with its row's cells,
   and all that's said of totals holds for each group and its own figures. For each family and year,
   the groups add up exactly to the total of all the figures, which is what's given without `--by`.
-  The groups are in order, and each lists just the families that it has a figure for, once each.
+  The groups are in order, and each lists just the families that it has a figure for in the chosen
+  years, once each.
 
 Checked on every run: the two readers find the same codes, with the same years, and the same links.
 It's proved that both are given the same text, that the check passes only if they agree, that no

@@ -387,6 +387,17 @@ test "the options work together, and an empty cell is a group too" with scenario
   })
 }
 
+test "`value` can make the groups, once another column is added up" with scenarios {
+  with_tool(() => {
+    extract = "year,code,value,kg\n2020,0901,9,1\n2020,0901,10,2\n2020,0901,9,4"
+    expect run_series(extract, "--by value --value kg --csv") == printed("""
+      value,family,2020,codes,changes
+      10,F1,2,0901(2020-2022),
+      9,F1,5,0901(2020-2022),
+      """)
+  })
+}
+
 test "with no kept figure in the chosen years, there are headings but no groups" with scenarios {
   with_tool(() => {
     expect run_series(flows, "--where flow=export --by partner --from 2022 --csv")
