@@ -1,10 +1,12 @@
 # Notes
 
 ## Open questions
-- **Should a second `--value` be refused?** The ticket says that it isn't repeated, but doesn't list
-  it among the refusals. Here it exits with 2, so that a column that was asked for is never ignored.
-- **Is `PAÍS` the column `país`?** Here it is, and it's headed `país`. Until now only ASCII names
-  were looked up, so the case of other letters never mattered.
+- **Is a figure late if its year's table closes its number and opens it again?** By the ticket's
+  words it is, but then all of the new code's first year would go to the old meaning, against rule 4.
+  Here it isn't late, even if a rule links the two meanings: it's the new code's, as without `--late`.
+- **Where does a late figure in the first chosen year go?** The code that closed has no family in
+  those years. Giving it one would break rule 9, and leaving the figure out would break rule 1. Here
+  it's refused with exit 1, and the message says to set `--from` a year earlier.
 
 ## Rules that must always hold
 1. Each year's family totals add up exactly to that year's kept rows, and so do each group's. A row
@@ -16,6 +18,9 @@
 5. I never get a result from tables that the old and the new reader read differently.
 6. Every change that holds a family together is printed with that family.
 7. For each family and year, the groups add up exactly to what the same run gives without `--by`.
+8. Without `--late`, no figure is late, and the option costs no time.
+9. `--late` changes no family's number, codes or changes: they're what `families` prints for the
+   same years.
 
 ## Other rules
 - The first chosen year's own table joins nothing, since it took effect before any chosen trade.
@@ -38,17 +43,25 @@
 - Families are numbered by their lowest codes, so F3 may be other goods when other years are chosen.
 - A series has 0 where a family had a code but no figure. It has `-`, or an empty cell in CSV, where
   the family had no code, or the year has no kept figures at all (with `--by`, none in that group).
-- A kept figure in a chosen year is refused if its code wasn't in force. Those in other years only
-  have to be well formed. Values may be negative.
-- A column's name may be in any case and have spaces around it, in the file and in an option. Each
-  one that's needed has to name just one column, or it's a mistake on the header's line.
+  But a cell with a late figure always has its amount, even a 0.
+- A kept figure in a chosen year is refused if its code wasn't in force, unless it's late. Those in
+  other years only have to be well formed. Values may be negative.
+- With `--late`, a kept figure in a chosen year is late if that year's table closes its number and
+  doesn't open it again. It's counted in its own year and group, in the family of the code that
+  closed, and is otherwise an ordinary figure.
+- If any late figures were counted, a successful run ends by writing one line to standard error, such
+  as `code-families: counted 1200 late figures`. That's the number of rows, in plain digits.
+- A column's name may be in any case and have spaces around it, in the file and in an option, so
+  `PAÍS` is the column `país`. Each one that's needed has to name just one column, or it's a mistake
+  on the header's line.
 - Every value is printed with the most decimal places that any kept figure has, in any year or group.
 - The CSV has no rows of totals.
 - A row that's left out needs only the right number of cells and a well-formed year. It still counts
   toward the default years, so that family numbers don't depend on the conditions.
 - These exit with 2: a condition with no `=`, one that matches no row of the file in any year (the
   message quotes it), and conditions that together keep no row. So do any option that names `year`,
-  `--by` or `--value` naming `code`, and `--by` naming the summed column or one column twice.
+  `--by` or `--value` naming `code`, `--by` naming the summed column or one column twice, and a
+  second `--value`.
 - A malformed row is reported before a condition that matches nothing.
 - Conditions that keep rows only outside the chosen years give blank series, or no groups.
 - Groups are sorted by each `--by` column in turn, by Unicode code point. The families and their
