@@ -1,7 +1,7 @@
 // Works out which codes there have been, and when each was in force.
 import ./mistake { Mistake }
 import ./tables { Entry, Number, Table, are_consecutive }
-import ./years { Span }
+import ./years { Span, Year }
 
 part proofs/catalog
 
@@ -144,6 +144,12 @@ pub fn Catalog.find(self, number: Str, year: Int) -> CodeId? {
   }
 
   none
+}
+
+// Returns the code that a number meant until a year began. It's none if the number is in force in
+// that year, even with a new meaning, since a reused number doesn't inherit its earlier one.
+pub fn Catalog.find_closed(self, number: Str, year: Year) -> CodeId? {
+  if @find(number, year) is none { @find(number, year - 1) } else { none }
 }
 
 // Returns the codes in force in a year whose numbers start with a prefix.

@@ -16,6 +16,24 @@ test "a number has a code for each time it's opened" {
   expect catalog.find("2", each(2019, 2021, 2023)) is none
 }
 
+test "a closed code is found only in the year that it closed, and not if its number is reused" {
+  catalog = catalog_of("""
+    year 2020
+    open 1 2 3
+    year 2021
+    close 1 2
+    open 1
+    year 2022
+    close 1
+    year 2023
+    """)
+  expect catalog.codes.map(code => "{code}") == ["1(2020)", "1(2021)", "2(2020)", "3(2020-2023)"]
+  expect catalog.find_closed("2", 2021) == 2 and catalog.find_closed("1", 2022) == 1
+  expect catalog.find_closed("1", each(2020, 2021, 2023)) is none
+  expect catalog.find_closed("2", each(2020, 2022)) is none
+  expect catalog.find_closed(each("3", "4"), each(2020, 2021, 2023)) is none
+}
+
 test "a prefix finds the codes of one year, and a number only itself" {
   catalog = catalog_of("year 2020\nopen 01 1 10 11 2\nyear 2021\nclose 10")
   expect catalog.under("1", 2020) == [1, 2, 3]
