@@ -1,7 +1,7 @@
 // Breaks a series down into groups, by the cells in the `--by` columns.
 import ./catalog { Catalog }
 import ./families { Families, FamilyId }
-import ./series { Column, has_unknown_code, is_series_of, share }
+import ./series { Column, has_unknown_code, is_refused, is_series_of, share }
 import ./trade { Figure, Trade }
 
 part proofs/breakdown
@@ -22,8 +22,8 @@ pub fn groups(catalog: Catalog, families: Families, traded: Trade) -> List<Group
     are_in_order(result) and has_every_figure(result, families, traded.figures)
   }
 
-  claim if succeeds { add_up(result, catalog, families, traded.figures) }
-  claim fails == has_unknown_code(catalog, families, traded.figures)
+  claim if succeeds { add_up(result, catalog, families, traded) }
+  claim fails == has_unknown_code(catalog, families, traded.figures, traded.query.allows_late)
 
   all = if traded.query.by.is_empty() {
     [whole(catalog, families, traded)]
@@ -42,11 +42,12 @@ fn whole(catalog: Catalog, families: Families, traded: Trade) -> Group {
     result.cells.is_empty() and is_right(result, catalog, families, traded)
   }
 
-  claim fails == has_unknown_code(catalog, families, traded.figures)
+  claim fails == has_unknown_code(catalog, families, traded.figures, traded.query.allows_late)
 
   listed = List.filled_by(families.count, family => FamilyId(family))
   prove traded.figures_in([]) == traded.figures
-  Group { cells: [], listed, columns: series.columns(catalog, families, traded.figures) }
+  columns = series.columns(catalog, families, traded.figures, traded.query.allows_late)
+  Group { cells: [], listed, columns }
 }
 
 fn by_cells(catalog: Catalog, families: Families, traded: Trade) -> List<Group> {
@@ -60,7 +61,7 @@ fn by_cells(catalog: Catalog, families: Families, traded: Trade) -> List<Group> 
     are_in_order(result) and has_every_figure(result, families, traded.figures)
   }
 
-  claim fails == has_unknown_code(catalog, families, traded.figures)
+  claim fails == has_unknown_code(catalog, families, traded.figures, traded.query.allows_late)
 
   var all = List<Group>()
   parts = traded.figures.group_by(figure => figure.group)
@@ -73,7 +74,7 @@ fn by_cells(catalog: Catalog, families: Families, traded: Trade) -> List<Group> 
 
     invariant every figure in traded.figures {
       if families.years.has(figure.year) and not _rest.has(figure.group) {
-        catalog.find(figure.number, figure.year) is not none
+        not is_refused(catalog, families, figure, traded.query.allows_late)
           and any group in all { group.cells == figure.group }
       }
     }
@@ -83,9 +84,9 @@ fn by_cells(catalog: Catalog, families: Families, traded: Trade) -> List<Group> 
       if figure.group == cells { figures.has(figure) }
     }
 
-    columns = series.columns(catalog, families, figures)
+    columns = series.columns(catalog, families, figures, traded.query.allows_late)
     listed = families_with_figures(columns)
-    proof figures_have_a_family(columns, catalog, families, figures)
+    proof figures_have_a_family(columns, catalog, families, figures, traded.query.allows_late)
     if not listed.is_empty() { all.push(Group { cells, listed, columns }) }
   }
 
@@ -109,8 +110,13 @@ fn put_in_order(edit all: List<Group>) {
 
 // A group is the series of just its own figures, and lists the families that it should.
 spec fn is_right(group: Group, catalog: Catalog, families: Families, traded: Trade) -> Bool {
-  is_series_of(group.columns, catalog, families, traded.figures_in(group.cells))
-    and lists_its_families(group, families, traded)
+  is_series_of(
+    group.columns,
+    catalog,
+    families,
+    traded.figures_in(group.cells),
+    traded.query.allows_late,
+  ) and lists_its_families(group, families, traded)
 }
 
 // So no two have the same cells.
@@ -129,11 +135,11 @@ spec fn has_every_figure(all: [Group], families: Families, figures: [Figure]) ->
 }
 
 // For each family and year, the groups' rows add up to what all of the figures give.
-spec fn add_up(all: [Group], catalog: Catalog, families: Families, figures: [Figure]) -> Bool {
+spec fn add_up(all: [Group], catalog: Catalog, families: Families, traded: Trade) -> Bool {
   every year in families.years.first..=families.years.last {
     every family: FamilyId {
       all.sum(group => group.shown(family, year - families.years.first))
-        == share(catalog, families, figures, year, family)
+        == share(catalog, families, traded.figures, traded.query.allows_late, year, family)
     }
   }
 }

@@ -29,6 +29,7 @@ data SeriesOptions {
   unwanted: List<Text>,  // leave out the rows with this cell, whatever --where says
   value: Text?,          // add up this column in place of `value`
   by: List<Text>,        // print a series for each different cell in this column
+  late: Bool,            // count a figure under a code that its year's table closed
   csv: Bool,             // print CSV in place of a table
 }
 
@@ -96,7 +97,8 @@ fn times_given(option: Str) -> Size {
 
 fn series_output(tables: cli.File, trade_file: cli.File, options: SeriesOptions) -> Text {
   if times_given("--value") > 1 { fail BadQuery { message: "--value can only be given once" } }
-  query = Query.new(options.wanted, options.unwanted, options.value else "value", options.by)
+  summed = options.value else "value"
+  query = Query.new(options.wanted, options.unwanted, summed, options.by, options.late)
   history = read_history(tables)
   with_file(trade_file, text => {
     traded = trade.parse(text, query)

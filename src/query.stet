@@ -2,7 +2,12 @@
 import unicode
 
 // Its columns are named as column_name gives them.
-pub data Query { conditions: List<Condition> = [], summed: Text = "value", by: List<Text> = [] }
+pub data Query {
+  conditions: List<Condition> = [],
+  summed: Text = "value",
+  by: List<Text> = [],
+  allows_late: Bool = false,  // whether a figure may come in the year after its code's last
+}
 
 pub data Condition { kind: Kind, column: Text, text: Text, written: Text }
 
@@ -31,6 +36,7 @@ pub fn Query.new(
   unwanted: [Text] = [],
   value: Str = "value",
   by: [Text] = [],
+  allows_late: Bool = false,
 ) -> Query {
   conditions = wanted.map(written => Condition.parse(:wanted, written))
     + unwanted.map(written => Condition.parse(:unwanted, written))
@@ -48,7 +54,7 @@ pub fn Query.new(
     if names[..at].has(name) { fail BadQuery { message: "--by names `{name}` twice" } }
   }
 
-  Query { conditions, summed, by: names }
+  Query { conditions, summed, by: names, allows_late }
 }
 
 fn Condition.parse(kind: Kind, written: Str) -> Condition {

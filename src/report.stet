@@ -7,10 +7,8 @@ import ./catalog { Catalog, CodeId }
 import ./causes { Cause, Explanation }
 import ./families { Families, FamilyId }
 import ./history { History }
-import ./series { Column, adds_up, is_series_of }
+import ./series { Column, adds_up }
 import ./trade { Trade, is_worth, value_text }
-
-part proofs/report
 
 pub fn agreement(history: History) -> Text {
   codes = history.catalog.codes.size.with_noun("code", "codes")
@@ -52,7 +50,6 @@ pub fn series_table(history: History, families: Families, traded: Trade) -> Text
   for group in breakdown.groups(history.catalog, families, traded) {
     labels: List<Text> = group.cells.map(cell => if cell.is_empty() { "(blank)" } else { cell })
     for family in group.listed {
-      proof trade_has_a_code(history, families, traded, group, family, explanations[family])
       cells = group.columns.map(
         column => family_cell(traded, group, column, family, explanations[family]) else "-"
       )
@@ -82,7 +79,6 @@ pub fn series_csv(history: History, families: Families, traded: Trade) -> Text {
   writer.write_row(headings(families, traded) + ["codes", "changes"])
   for group in breakdown.groups(history.catalog, families, traded) {
     for family in group.listed {
-      proof trade_has_a_code(history, families, traded, group, family, explanations[family])
       cells = group.columns.map(
         column => family_cell(traded, group, column, family, explanations[family]) else ""
       )
@@ -105,7 +101,7 @@ fn headings(families: Families, traded: Trade) -> List<Text> {
 }
 
 // A 0 would say that nothing was traded, so this is none if the group has no figures that year, or
-// the family had no code that year.
+// the family had neither a code that year nor a late figure.
 fn family_cell(
   traded: Trade,
   group: Group,
@@ -114,15 +110,13 @@ fn family_cell(
   explanation: Explanation,
 ) -> Text? {
   proved require adds_up(column, traded.figures_in(group.cells))
-  proved require if column.by_family.has(family) {
-    any code in explanation.members { code.years.has(column.year) }
-  }
 
   claim shows(result, column.units_of(family), traded.places)
 
+  if column.by_family.get(family) is some(units) { return value_text(units, traded.places) }
   is_in_force = explanation.members.any(code => code.years.has(column.year))
   if not (column.has_figures() and is_in_force) { return none }
-  value_text(column.by_family.get(family) else Integer.from_int(0), traded.places)
+  value_text(Integer.from_int(0), traded.places)
 }
 
 fn total_cell(traded: Trade, group: Group, column: Column) -> Text? {

@@ -1,6 +1,6 @@
 // Adds up each family's trade, year by year.
 import big { Integer }
-import ./catalog { Catalog }
+import ./catalog { Catalog, CodeId }
 import ./families { Families, FamilyId }
 import ./mistake { Mistake }
 import ./trade { Figure }
@@ -16,25 +16,51 @@ pub spec fn Column.units_of(self, family: FamilyId) -> Int {
 }
 
 // Returns a column for each of the families' years.
-pub fn columns(catalog: Catalog, families: Families, figures: [Figure]) -> List<Column> {
+pub fn columns(
+  catalog: Catalog,
+  families: Families,
+  figures: [Figure],
+  allows_late: Bool,
+) -> List<Column> {
   proved require families.codes == catalog.codes
 
-  claim if succeeds { is_series_of(result, catalog, families, figures) }
-  claim fails == has_unknown_code(catalog, families, figures)
+  claim if succeeds {
+    is_series_of(result, catalog, families, figures, allows_late)
+  }
+
+  claim fails == has_unknown_code(catalog, families, figures, allows_late)
 
   var all = List<Column>()
   for year in families.years.first..families.years.last + 1 {
-    all.push(column_for(catalog, families, figures, year))
+    all.push(column_for(catalog, families, figures, allows_late, year))
   }
 
   all
 }
 
-pub spec fn has_unknown_code(catalog: Catalog, families: Families, figures: [Figure]) -> Bool {
+pub spec fn has_unknown_code(
+  catalog: Catalog,
+  families: Families,
+  figures: [Figure],
+  allows_late: Bool,
+) -> Bool {
   any figure in figures {
     families.years.first <= figure.year <= families.years.last
-      and catalog.find(figure.number, figure.year) is none
+      and is_refused(catalog, families, figure, allows_late)
   }
+}
+
+// A figure needs a code in force, unless it's late and the code that closed has a chosen year.
+pub spec fn is_refused(
+  catalog: Catalog,
+  families: Families,
+  figure: Figure,
+  allows_late: Bool,
+) -> Bool {
+  catalog.find(figure.number, figure.year) is none
+    and not (allows_late
+      and figure.year > families.years.first
+      and catalog.find(figure.number, figure.year - 1) is not none)
 }
 
 pub spec fn is_series_of(
@@ -42,12 +68,13 @@ pub spec fn is_series_of(
   catalog: Catalog,
   families: Families,
   figures: [Figure],
+  allows_late: Bool,
 ) -> Bool {
   all.size == families.years.last - families.years.first + 1 and every at, column in all {
     column.year == families.years.first + at
       and adds_up(column, figures)
-      and has_each_share(column, catalog, families, figures)
-      and has_no_stray_trade(column, families, figures)
+      and has_each_share(column, catalog, families, figures, allows_late)
+      and has_no_stray_trade(column, families, figures, allows_late)
   }
 }
 
@@ -63,34 +90,51 @@ spec fn has_each_share(
   catalog: Catalog,
   families: Families,
   figures: [Figure],
+  allows_late: Bool,
 ) -> Bool {
   every family: FamilyId {
-    column.units_of(family) == share(catalog, families, figures, column.year, family)
+    column.units_of(family) == share(catalog, families, figures, allows_late, column.year, family)
       and column.by_family.has(family) == any figure in figures {
-        figure.year == column.year and is_under(catalog, families, figure, family)
+        figure.year == column.year and is_under(catalog, families, figure, allows_late, family)
       }
   }
 }
 
-// A family has trade only in a year that has figures, and in which one of its codes was in force.
-spec fn has_no_stray_trade(column: Column, families: Families, figures: [Figure]) -> Bool {
+// A family has trade only in a year that has figures, and in which one of its codes was in force,
+// or had just closed if late figures are allowed.
+spec fn has_no_stray_trade(
+  column: Column,
+  families: Families,
+  figures: [Figure],
+  allows_late: Bool,
+) -> Bool {
   column.has_figures() == (any figure in figures { figure.year == column.year })
     and every family, _ in column.by_family {
       any id, code in families.codes {
-        families.has_member(family, id) and code.years.first <= column.year <= code.years.last
+        families.has_member(family, id)
+          and (code.years.first <= column.year <= code.years.last
+            or (allows_late and column.year == code.years.last + 1))
       }
     }
 }
 
-fn column_for(catalog: Catalog, families: Families, figures: [Figure], year: Int) -> Column {
+fn column_for(
+  catalog: Catalog,
+  families: Families,
+  figures: [Figure],
+  allows_late: Bool,
+  year: Int,
+) -> Column {
   proved require families.codes == catalog.codes and families.years.has(year)
 
-  claim if succeeds { has_no_stray_trade(result, families, figures) }
+  claim if succeeds { has_no_stray_trade(result, families, figures, allows_late) }
   claim if succeeds { result.year == year and adds_up(result, figures) }
-  claim if succeeds { has_each_share(result, catalog, families, figures) }
+  claim if succeeds {
+    has_each_share(result, catalog, families, figures, allows_late)
+  }
 
   claim fails == any figure in figures {
-    figure.year == year and catalog.find(figure.number, year) is none
+    figure.year == year and is_refused(catalog, families, figure, allows_late)
   }
 
   zero = Integer.from_int(0)
@@ -98,13 +142,16 @@ fn column_for(catalog: Catalog, families: Families, figures: [Figure], year: Int
   for at, figure in figures {
     // Each figure so far has been counted once, and in its own family.
     invariant adds_up(Column { year, by_family, total }, figures[..at])
-    invariant has_each_share(Column { year, by_family, total }, catalog, families, figures[..at])
+    invariant has_each_share(
+      Column { year, by_family, total },
+      catalog,
+      families,
+      figures[..at],
+      allows_late,
+    )
 
     if figure.year != year { continue }
-    id = catalog.find(figure.number, year) else fail Mistake {
-      line: figure.line,
-      message: "the tables have no code {figure.number} in {year}",
-    }
+    id = catalog.find(figure.number, year) else late_code(catalog, families, figure, allows_late)
 
     // So the panic below is never reached.
     prove families.of_code[id] is not none
@@ -117,21 +164,49 @@ fn column_for(catalog: Catalog, families: Families, figures: [Figure], year: Int
   Column { year, by_family, total }
 }
 
-// A year's trade under the numbers that meant one of a family's codes in that year.
+// Returns the code for a figure whose number isn't in force, or refuses the figure.
+fn late_code(catalog: Catalog, families: Families, figure: Figure, allows_late: Bool) -> CodeId {
+  unknown = "the tables have no code {figure.number} in {figure.year}"
+  closed = if allows_late { catalog.find_closed(figure.number, figure.year) } else { none }
+  id = closed else fail Mistake { line: figure.line, message: unknown }
+
+  // A code that ended before the chosen years has no family, and a late figure can't add one.
+  if figure.year == families.years.first {
+    fail Mistake {
+      line: figure.line,
+      message: "{unknown}, and the one that closed has no family in {families.years}: set --from {figure.year - 1}",
+    }
+  }
+
+  id
+}
+
+// A year's trade under a family's codes.
 pub spec fn share(
   catalog: Catalog,
   families: Families,
   figures: [Figure],
+  allows_late: Bool,
   year: Int,
   family: Int,
 ) -> Int {
   figures.sum(figure => {
-    is_counted = figure.year == year and is_under(catalog, families, figure, family)
+    is_counted = figure.year == year and is_under(catalog, families, figure, allows_late, family)
     if is_counted { figure.units.value() } else { 0 }
   })
 }
 
-// Whether a figure's number meant one of a family's codes in the figure's year.
-spec fn is_under(catalog: Catalog, families: Families, figure: Figure, family: Int) -> Bool {
-  catalog.find(figure.number, figure.year) is some(id) and families.has_member(family, id)
+// Whether a figure's number meant one of a family's codes in the figure's year. A late figure's
+// number meant nothing in that year, and goes by the year before.
+spec fn is_under(
+  catalog: Catalog,
+  families: Families,
+  figure: Figure,
+  allows_late: Bool,
+  family: Int,
+) -> Bool {
+  if catalog.find(figure.number, figure.year) is some(id) { return families.has_member(family, id) }
+  allows_late
+    and catalog.find(figure.number, figure.year - 1) is some(closed)
+    and families.has_member(family, closed)
 }

@@ -9,7 +9,7 @@ fn series_of(rows: Str, years: Span = Span { first: 2020, last: 2022 }) -> List<
   read = history.read(split_and_reuse)
   grouped = Families.new(read.catalog.codes, read.links(), years)
   figures = trade.parse("year,code,value {rows}".replace(" ", "\n")).figures
-  columns(read.catalog, grouped, figures).map(column => {
+  columns(read.catalog, grouped, figures, allows_late: false).map(column => {
     amounts = List.filled_by(grouped.count, id => column.by_family.get(id) else Integer.from_int(0))
     "{amounts} = {column.total}"
   })

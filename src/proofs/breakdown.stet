@@ -5,22 +5,23 @@ proof fn groups_add_up(all: [Group], catalog: Catalog, families: Families, trade
   require every group in all { is_right(group, catalog, families, traded) }
   require are_in_order(all) and has_every_figure(all, families, traded.figures)
 
-  claim add_up(all, catalog, families, traded.figures)
+  claim add_up(all, catalog, families, traded)
 
+  spec allows_late = traded.query.allows_late
   prove every year in families.years.first..=families.years.last {
     every family: FamilyId {
       all.sum(group => group.shown(family, year - families.years.first))
-        == share(catalog, families, traded.figures, year, family)
+        == share(catalog, families, traded.figures, allows_late, year, family)
     }
   } by {
     prove every group in all {
       group.shown(family, year - families.years.first)
-        == share(catalog, families, traded.figures_in(group.cells), year, family)
+        == share(catalog, families, traded.figures_in(group.cells), allows_late, year, family)
     } by {
       row_is_its_share(group, catalog, families, traded, year, family)
     }
 
-    shares_add_up(all, catalog, families, traded.figures, year, family)
+    shares_add_up(all, catalog, families, traded.figures, allows_late, year, family)
     sum_same(
       all,
       group => group.shown(family, year - families.years.first),
@@ -28,6 +29,7 @@ proof fn groups_add_up(all: [Group], catalog: Catalog, families: Families, trade
         catalog,
         families,
         traded.figures.filter(figure => figure.group == group.cells),
+        allows_late,
         year,
         family,
       ),
@@ -40,6 +42,7 @@ proof fn shares_add_up(
   catalog: Catalog,
   families: Families,
   figures: [Figure],
+  allows_late: Bool,
   year: Int,
   family: Int,
 ) {
@@ -51,15 +54,16 @@ proof fn shares_add_up(
       catalog,
       families,
       figures.filter(figure => figure.group == group.cells),
+      allows_late,
       year,
       family,
     )
-  ) == share(catalog, families, figures, year, family)
+  ) == share(catalog, families, figures, allows_late, year, family)
 
   if figures.last() is some(last) {
     spec rest = figures[..figures.size - 1]
-    spec units = share(catalog, families, [last], year, family)
-    shares_add_up(all, catalog, families, rest, year, family)
+    spec units = share(catalog, families, [last], allows_late, year, family)
+    shares_add_up(all, catalog, families, rest, allows_late, year, family)
     only_one_grows(
       all,
       last.group,
@@ -68,6 +72,7 @@ proof fn shares_add_up(
         catalog,
         families,
         rest.filter(figure => figure.group == group.cells),
+        allows_late,
         year,
         family,
       ),
@@ -75,6 +80,7 @@ proof fn shares_add_up(
         catalog,
         families,
         figures.filter(figure => figure.group == group.cells),
+        allows_late,
         year,
         family,
       ),
@@ -114,8 +120,14 @@ proof fn row_is_its_share(
   require is_right(group, catalog, families, traded)
   require families.years.first <= year <= families.years.last
 
-  claim group.shown(family, year - families.years.first)
-    == share(catalog, families, traded.figures_in(group.cells), year, family)
+  claim group.shown(family, year - families.years.first) == share(
+    catalog,
+    families,
+    traded.figures_in(group.cells),
+    traded.query.allows_late,
+    year,
+    family,
+  )
 
   spec column = group.columns[year - families.years.first]
   prove column.year == year
@@ -126,8 +138,9 @@ proof fn figures_have_a_family(
   catalog: Catalog,
   families: Families,
   figures: [Figure],
+  allows_late: Bool,
 ) {
-  require is_series_of(columns, catalog, families, figures)
+  require is_series_of(columns, catalog, families, figures, allows_late)
 
   claim every figure in figures {
     if families.years.has(figure.year) {
