@@ -7,6 +7,7 @@ import ./history { History }
 import ./mistake { Mistake }
 import ./query { BadQuery, Query }
 import ./report
+import ./series
 import ./trade
 import ./years { Span, Year }
 
@@ -44,6 +45,8 @@ SeriesOptions is cli.Cli {
   value as "--value NAME",
   by as "--by NAME"
 }
+
+type Output { text: Text, late_count: Size = 0 }
 
 type BadFile { name: Text, mistake: Mistake }
 type BadYears { message: Text }
@@ -95,28 +98,41 @@ fn times_given(option: Str) -> Size {
   arguments[..end].count(argument => argument.cut('=').0 == option)
 }
 
-fn series_output(tables: cli.File, trade_file: cli.File, options: SeriesOptions) -> Text {
+fn series_output(tables: cli.File, trade_file: cli.File, options: SeriesOptions) -> Output {
   if times_given("--value") > 1 { fail BadQuery { message: "--value can only be given once" } }
   summed = options.value else "value"
   query = Query.new(options.wanted, options.unwanted, summed, options.by, options.late)
   history = read_history(tables)
-  with_file(trade_file, text => {
-    traded = trade.parse(text, query)
+  with_file(trade_file, extract => {
+    traded = trade.parse(extract, query)
     families = families_for(history, choose_years(options.from, options.to, traded.years))
-    if options.csv {
+    text = if options.csv {
       report.series_csv(history, families, traded)
     } else {
       report.series_table(history, families, traded)
     }
+
+    if not options.late { return Output { text } }
+    Output { text, late_count: series.late_count(history.catalog, families, traded.figures) }
   })
 }
 
-fn output_of(command: Command) -> Text {
+fn output_of(command: Command) -> Output {
   match command {
-    :compare(tables) => report.agreement(read_history(tables))
-    :links(tables) => report.links(read_history(tables))
-    :families(tables, options) => families_output(tables, options)
+    :compare(tables) => Output { text: report.agreement(read_history(tables)) }
+    :links(tables) => Output { text: report.links(read_history(tables)) }
+    :families(tables, options) => Output { text: families_output(tables, options) }
     :series(tables, trade_file, options) => series_output(tables, trade_file, options)
+  }
+}
+
+fn print(output: Output) {
+  io.write_stdout(output.text)
+
+  // with_noun would put commas in the number, which a script may read.
+  noun = if output.late_count == 1 { "figure" } else { "figures" }
+  if output.late_count > 0 {
+    Log.line("code-families: counted {output.late_count} late {noun}")
   }
 }
 
@@ -131,7 +147,7 @@ fn main() -> u8 {
   claim comparison.read_with_both.calls.size <= 1
 
   command = cli.read<Command>("code-families") catch e { return cli.report(e) }
-  io.write_stdout(output_of(command)) catch e {
+  print(output_of(command)) catch e {
     return match e {
       BadFile(bad) => stop(1, "{bad.name}:{bad.mistake.line}: {bad.mistake.message}")
       BadYears(bad) => stop(2, bad.message)

@@ -468,18 +468,25 @@ fn run_late(figures: Str, options: Str = "", tables: Str = closing_tables) -> Co
   run_command("series closing extract --late {options}")
 }
 
+fn counted(count: Str, text: Str) -> CommandResult {
+  CommandResult { ..printed(text), stderr: "code-families: counted {count}\n" }
+}
+
 test "--late counts a figure in its own year, in the family of the closed code" with scenarios {
   with_tool(() => {
-    expect run_late(stragglers) == printed("""
-      family   2020   2021   2022
-      F1       10.0    0.0    0.0
-      F2      100.0  108.0   70.0
-      F3        7.0   31.0   33.0
-      F4        0.0      -      -
-      total   117.0  139.0  103.0
+    expect run_late(stragglers) == counted(
+      "3 late figures",
+      """
+        family   2020   2021   2022
+        F1       10.0    0.0    0.0
+        F2      100.0  108.0   70.0
+        F3        7.0   31.0   33.0
+        F4        0.0      -      -
+        total   117.0  139.0  103.0
 
-      {closing_families}
-      """)
+        {closing_families}
+        """,
+    )
     expect run_command("families closing") == printed(closing_families)
     expect run_command("series closing extract")
       == stopped(1, "extract:7: the tables have no code 4407 in 2021")
@@ -489,16 +496,20 @@ test "--late counts a figure in its own year, in the family of the closed code" 
 test "a late figure fills a cell that would be blank, even with 0" with scenarios {
   amount = each(2, 0)
   with_tool(() => {
-    expect run_late("year,code,value\n2020,9101,8\n2021,9101,{amount}\n2022,0901,4") == printed("""
-      family  2020  2021  2022
-      F1         0     0     4
-      F2         0     0     0
-      F3         0     0     0
-      F4         8     {amount}     -
-      total      8     {amount}     4
+    extract = "year,code,value\n2020,9101,8\n2021,9101,{amount}\n2022,0901,4"
+    expect run_late(extract) == counted(
+      "1 late figure",
+      """
+        family  2020  2021  2022
+        F1         0     0     4
+        F2         0     0     0
+        F3         0     0     0
+        F4         8     {amount}     -
+        total      8     {amount}     4
 
-      {closing_families}
-      """)
+        {closing_families}
+        """,
+    )
   })
 }
 
@@ -515,14 +526,18 @@ test "a late figure is counted in its own group, and only if its row is kept" wi
     2022,CN,0901,4
     """
   with_tool(() => {
-    expect run_late(extract, "--by partner --without partner=World --csv") == printed("""
-      partner,family,2020,2021,2022,codes,changes
-      CN,F1,0,0,4,0901(2020-2022),
-      CN,F2,0,3,0,4407(2020) 4408(2021-2022) 4409(2021-2022),"2021 split, line 6: 4407 -> 4408 4409"
-      CN,F4,8,2,,9101(2020),
-      DE,F2,100,90,,4407(2020) 4408(2021-2022) 4409(2021-2022),"2021 split, line 6: 4407 -> 4408 4409"
-      DE,F4,5,,,9101(2020),
-      """)
+    options = "--by partner --without partner=World --csv"
+    expect run_late(extract, options) == counted(
+      "2 late figures",
+      """
+        partner,family,2020,2021,2022,codes,changes
+        CN,F1,0,0,4,0901(2020-2022),
+        CN,F2,0,3,0,4407(2020) 4408(2021-2022) 4409(2021-2022),"2021 split, line 6: 4407 -> 4408 4409"
+        CN,F4,8,2,,9101(2020),
+        DE,F2,100,90,,4407(2020) 4408(2021-2022) 4409(2021-2022),"2021 split, line 6: 4407 -> 4408 4409"
+        DE,F4,5,,,9101(2020),
+        """,
+    )
   })
 }
 
@@ -575,5 +590,15 @@ test "a number that its table closes and opens again isn't late" with scenarios 
       family,2020,2021,codes,changes
       F1,5,70,1(2020) 1(2021) 2(2021),"2021 split, line 6: 1 -> 1 2"
       """)
+  })
+}
+
+test "late rows are counted one by one, in plain digits, whichever column is summed"
+    with scenarios {
+  extract = "year,code,kg\n2020,0901,1\n{"2021,9101,0.5\n2021,9101,-0.25\n".repeat(600)}"
+  with_tool(() => {
+    ran = run_late(extract, "--value kg --csv")
+    expect ran.stdout.ends_with("\nF4,0.00,150.00,9101(2020),\n")
+    expect ran.exit_code == 0 and ran.stderr == "code-families: counted 1200 late figures\n"
   })
 }

@@ -181,6 +181,13 @@ fn late_code(catalog: Catalog, families: Families, figure: Figure, allows_late: 
   id
 }
 
+// How many of the figures a series counts late, if it allows them and refuses none.
+pub fn late_count(catalog: Catalog, families: Families, figures: [Figure]) -> Size {
+  figures.count(figure => {
+    families.years.has(figure.year) and catalog.find_closed(figure.number, figure.year) is not none
+  })
+}
+
 // A year's trade under a family's codes.
 pub spec fn share(
   catalog: Catalog,
