@@ -1,8 +1,11 @@
 import decimal
 import random
+import ./mistake { Mistake }
 import ./old_reader { FullLink, OldReader }
 import ./query { BadQuery, Query }
 import ./samples
+import ./series
+import ./tables as table_syntax
 import ./years { Span }
 
 // A row of trade, under a code as the reports print it, such as `11(2020-2022)`.
@@ -26,6 +29,26 @@ fn random_sales(seed: u64, tables: Str) -> List<Sale> {
   sales
 }
 
+// Trades at random under the numbers that a table closes and doesn't open again, in its own year.
+fn random_late_sales(seed: u64, tables: Str) -> List<Sale> {
+  var rng = random.new(seed), sales = List<Sale>()
+  codes = OldReader.read(tables).codes
+  for current in table_syntax.parse(tables) {
+    for entry in current.closed {
+      if current.opened.any(opened => opened.number == entry.number) { continue }
+      code = codes.first_where(
+        code => code.number == entry.number and code.years.last == current.year - 1
+      ) else panic("a table closes only codes that were in force")
+      for _ in 0..rng.below(3) {
+        cents = (rng.below(9) - 2) * 25
+        sales.push(Sale { year: current.year, code: "{code}", number: code.number, cents })
+      }
+    }
+  }
+
+  sales
+}
+
 // The row for 2019 is outside the chosen years, and brings every value to two places.
 fn trade_of(sales: [Sale]) -> Trade {
   rows = sales.map(sale => {
@@ -38,7 +61,11 @@ fn trade_of(sales: [Sale]) -> Trade {
 // What a reader would work out by hand, from the figures and a family's printed codes.
 fn cell_by_hand(sales: [Sale], codes: [Str], year: Int) -> Text? {
   of_year = sales.filter(sale => sale.year == year)
-  if of_year.is_empty() or not codes.any(code => was_in_force(code, year)) { return none }
+  has_sale = of_year.any(sale => codes.has(sale.code))
+  if of_year.is_empty() or not (has_sale or codes.any(code => was_in_force(code, year))) {
+    return none
+  }
+
   decimal.text(of_year.sum(sale => if codes.has(sale.code) { sale.cents } else { 0 }), 2)
 }
 
@@ -164,12 +191,13 @@ fn extract_of(rows: [Tagged], choices: [Choice]) -> Text {
   "year,c0,c1,c2,code,kg\n{lines.join("\n")}"
 }
 
-fn query_of(choices: [Choice], by: [Size]) -> Query {
+fn query_of(choices: [Choice], by: [Size], allows_late: Bool) -> Query {
   Query.new(
     choices.filter(choice => choice.is_wanted).map(choice => "c{choice.column}={choice.tag}"),
     choices.filter(choice => not choice.is_wanted).map(choice => "c{choice.column}={choice.tag}"),
     "kg",
     by.map(column => "c{column}"),
+    allows_late,
   )
 }
 
@@ -190,10 +218,23 @@ fn groups_by_hand(rows: [Tagged], by: [Size]) -> List<(List<Text>, List<Sale>)> 
 
 test "chosen rows and groups match sums by hand" (seed: u64, one: SampleYear, other: SampleYear) {
   tables = samples.random_tables(seed, _ => {})
+  span = Span { first: min(one, other), last: max(one, other) }
+  check_extract(seed, tables, random_sales(seed, tables), span, allows_late: false)
+}
+
+test "late figures match sums by hand" (seed: u64, one: SampleYear, other: SampleYear) {
+  tables = samples.random_tables(seed, _ => {})
+  span = Span { first: min(one, other), last: max(one, other) }
+  sales = random_late_sales(seed, tables) + random_sales(seed, tables)
+  check_extract(seed, tables, sales, span, allows_late: each(true, false))
+}
+
+// Checks both forms of a series of some sales, with random conditions and groups.
+fn check_extract(seed: u64, tables: Str, all_sales: [Sale], span: Span, allows_late: Bool) {
   var rng = random.new(seed), by: List<Size> = [0, 1, 2]
   rng.shuffle(edit by)
   by.truncate(rng.below(4))
-  rows = random_sales(seed, tables).map(sale => {
+  rows = all_sales.map(sale => {
     Tagged { sale, tags: List.filled_by(3, column => copy tags[rng.below(3 + 2 * column)]) }
   })
 
@@ -205,18 +246,29 @@ test "chosen rows and groups match sums by hand" (seed: u64, one: SampleYear, ot
   kept = rows.filter(row => is_kept_by_hand(row, choices))
   has_slip = choices.any(choice => rows.all(row => row.tags[choice.column] != choice.tag))
   if has_slip or kept.is_empty() {
-    expect trade.parse(extract_of(rows, choices), query_of(choices, by)) fails BadQuery { .. }
+    expect trade.parse(
+      extract_of(rows, choices),
+      query_of(choices, by, allows_late),
+    ) fails BadQuery { .. }
     return
   }
 
-  traded = trade.parse(extract_of(rows, choices), query_of(choices, by))
+  traded = trade.parse(extract_of(rows, choices), query_of(choices, by, allows_late))
   years = rows.map(row => row.sale.year)
   expect years.min() == traded.years.first and years.max() == traded.years.last
 
   read = history.read(tables)
-  span = Span { first: min(one, other), last: max(one, other) }
   chosen = List.filled_by(span.last - span.first + 1, at => span.first + at)
   grouped = Families.new(read.catalog.codes, read.links(), span)
+  late =
+    kept.filter(row => span.has(row.sale.year) and not was_in_force(row.sale.code, row.sale.year))
+  if late.any(row => not allows_late or row.sale.year == span.first) {
+    expect series_csv(read, grouped, traded) fails Mistake { .. }
+    expect series_table(read, grouped, traded) fails Mistake { .. }
+    return
+  }
+
+  expect series.late_count(read.catalog, grouped, traded.figures) == late.size
   members = causes.explain(read, grouped).map(members_text)
   all_codes = members.flat_map(codes => codes.words().list())
 
