@@ -2,7 +2,7 @@
 """Runs the built program on a tariff of real size: 10,000 codes, 35 years and a million figures.
 
 The old module writes the tables. The expected families come from what each change was meant to do,
-so they depend on neither reader.
+so they depend on neither reader. Then it adds late figures, and runs again with --late.
 """
 
 import csv
@@ -31,6 +31,7 @@ class Goods:
     def __init__(self, number):
         self.number = number
         self.trade = Counter()
+        self.late = Counter()
         self.family = {self}
 
     def name(self):
@@ -91,20 +92,52 @@ def write_inputs():
     return chosen
 
 
+def add_late_rows(chosen):
+    """Adds a row for each code that closed, unless its number was reused at once. Returns how many."""
+    in_force = {(goods.number, year) for goods in chosen for year in goods.trade}
+    count = 0
+    with open("trade.csv", "a") as file:
+        for goods in sorted(chosen, key=Goods.name):
+            year = max(goods.trade) + 1
+            if year in CHOSEN and (goods.number, year) not in in_force:
+                goods.late[year] = rng.randrange(10**6)
+                file.write(f"Chile,{year},{goods.number},{goods.late[year]}\n")
+                count += 1
+    return count
+
+
 def expected_series(family):
-    values = [[goods.trade[year] for goods in family if year in goods.trade] for year in CHOSEN]
+    ledgers = [ledger for goods in family for ledger in (goods.trade, goods.late)]
+    values = [[ledger[year] for ledger in ledgers if year in ledger] for year in CHOSEN]
     return [f"{sum(of_year):.2f}" if of_year else "" for of_year in values]
 
 
-families = {frozenset(goods.family) for goods in write_inputs()}
-expected = [(sorted(goods.name() for goods in family), expected_series(family)) for family in families]
+def series(options, stdout=subprocess.PIPE):
+    arguments = f"series tables.txt trade.csv --csv --from {CHOSEN[0]} --to {CHOSEN[-1]} {options}"
+    command = [os.environ["PROGRAM"], *arguments.split()]
+    return subprocess.run(command, stdout=stdout, stderr=subprocess.PIPE, text=True)
 
-arguments = f"series tables.txt trade.csv --csv --from {CHOSEN[0]} --to {CHOSEN[-1]}".split()
-output = subprocess.check_output([os.environ["PROGRAM"], *arguments], text=True)
-printed = [
-    (row["codes"].split(), [row[str(year)] for year in CHOSEN])
-    for row in csv.DictReader(output.splitlines())
-]
 
-for got, wanted in zip(printed, sorted(expected), strict=True):
-    assert got == wanted, f"printed {got}, but expected {wanted}"
+def check(ran, chosen, stderr):
+    assert (ran.returncode, ran.stderr) == (0, stderr), f"exited with {ran.returncode}: {ran.stderr}"
+    families = {frozenset(goods.family) for goods in chosen}
+    expected = [(sorted(goods.name() for goods in family), expected_series(family)) for family in families]
+    printed = [
+        (row["codes"].split(), [row[str(year)] for year in CHOSEN])
+        for row in csv.DictReader(ran.stdout.splitlines())
+    ]
+
+    for got, wanted in zip(printed, sorted(expected), strict=True):
+        assert got == wanted, f"printed {got}, but expected {wanted}"
+
+
+chosen = write_inputs()
+check(series(""), chosen, "")
+
+late_count = add_late_rows(chosen)
+check(series("--late"), chosen, f"code-families: counted {late_count} late figures\n")
+
+# A run whose output is lost isn't successful, so it gives no count.
+with open("/dev/full", "w") as full:
+    lost = series("--late", stdout=full)
+assert lost.returncode == 2 and "counted" not in lost.stderr, lost
