@@ -149,7 +149,23 @@ pub fn Catalog.find(self, number: Str, year: Int) -> CodeId? {
 // Returns the code that a number meant until a year began. It's none if the number is in force in
 // that year, even with a new meaning, since a reused number doesn't inherit its earlier one.
 pub fn Catalog.find_closed(self, number: Str, year: Year) -> CodeId? {
+  claim if result is some(id) { id < @codes.size }
+  claim every id, code in @codes {
+    (result == id)
+      == (code.number == number and code.years.last == year - 1 and @find(number, year) is none)
+  }
+
   if @find(number, year) is none { @find(number, year - 1) } else { none }
+}
+
+// Last year's code is found exactly if this year's table closes its number and doesn't reopen it.
+pub proof fn closed_by_its_table(catalog: Catalog, tables: [Table], number: Str, year: Year) {
+  require catalog.is_made_from(tables) and year <= catalog.years.last
+
+  claim (catalog.find_closed(number, year) is not none)
+    == (catalog.find(number, year - 1) is not none
+      and closes(tables, number, year)
+      and not opens(tables, number, year))
 }
 
 // Returns the codes in force in a year whose numbers start with a prefix.

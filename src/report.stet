@@ -112,6 +112,7 @@ fn family_cell(
   proved require adds_up(column, traded.figures_in(group.cells))
 
   claim shows(result, column.units_of(family), traded.places)
+  claim if column.by_family.has(family) { result is not none }
 
   if column.by_family.get(family) is some(units) { return value_text(units, traded.places) }
   is_in_force = explanation.members.any(code => code.years.has(column.year))

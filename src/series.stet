@@ -183,9 +183,35 @@ fn late_code(catalog: Catalog, families: Families, figure: Figure, allows_late: 
 
 // How many of the figures a series counts late, if it allows them and refuses none.
 pub fn late_count(catalog: Catalog, families: Families, figures: [Figure]) -> Size {
+  claim result == figures.count(figure => is_late(catalog, families, figure))
+
   figures.count(figure => {
     families.years.has(figure.year) and catalog.find_closed(figure.number, figure.year) is not none
   })
+}
+
+// Whether a figure is in a chosen year, and its number was in force only the year before.
+spec fn is_late(catalog: Catalog, families: Families, figure: Figure) -> Bool {
+  families.years.first <= figure.year <= families.years.last
+    and catalog.find(figure.number, figure.year) is none
+    and catalog.find(figure.number, figure.year - 1) is not none
+}
+
+// Allowing late figures never changes a series that could be made without them.
+pub proof fn late_changes_no_answer(
+  catalog: Catalog,
+  families: Families,
+  figures: [Figure],
+  year: Int,
+  family: Int,
+) {
+  require not has_unknown_code(catalog, families, figures, false)
+  require families.years.first <= year <= families.years.last
+
+  claim not has_unknown_code(catalog, families, figures, true)
+  claim figures.count(figure => is_late(catalog, families, figure)) == 0
+  claim share(catalog, families, figures, true, year, family)
+    == share(catalog, families, figures, false, year, family)
 }
 
 // A year's trade under a family's codes.
