@@ -18,7 +18,7 @@
 5. I never get a result from tables that the old and the new reader read differently.
 6. Every change that holds a family together is printed with that family.
 7. For each family and year, the groups add up exactly to what the same run gives without `--by`.
-8. Without `--late`, no figure is late, and the option costs no time.
+8. Without `--late`, no figure is late, and a run takes no longer for the option being there.
 9. `--late` changes no family's number, codes or changes: they're what `families` prints for the
    same years.
 

@@ -74,15 +74,21 @@ any size, and are never rounded.
 | `--without NAME=TEXT` | Leaves out the rows that match, whatever `--where` says. |
 | `--value NAME` | Adds up that column in place of `value`. |
 | `--by NAME` | Prints a series for each group of the kept rows that have the same cells in the `--by` columns. Each row begins with its group's cells. |
+| `--late` | Counts a figure whose number its own year's table closes, in that year and in the family of the code that closed. |
 
-All but `--value` may be repeated. The first `=` ends NAME, and TEXT may be empty. Cells and TEXT
-are compared exactly, case included, after trimming spaces and tabs. So this gives each partner's
-imports by weight, without the subtotals:
+`--where`, `--without` and `--by` may be repeated. The first `=` ends NAME, and TEXT may be empty.
+Cells and TEXT are compared exactly, case included, after trimming spaces and tabs. So this gives
+each partner's imports by weight, without the subtotals:
 
     tmp/main series tables.txt extract.csv --where flow=import --by partner --value 'net kg' \
       --without partner=World --without code=TOTAL
 
 A condition that matches no row is refused as a slip. NOTES.md has the other refusals.
+
+With `--late`, a 2022 row under 851712, which ended with 2021, goes to F6 above. A line on standard
+error then says how many rows were late. A row that's two years late is still refused. So is a late
+row in the first chosen year, since its code has no family then: set `--from` a year earlier. If a
+table closes a number and opens it again, that year's rows are the new code's, and aren't late.
 
 ## What's proved, and what's tested
 The proofs start from the tables as they were parsed, and from the rows that were taken from the CSV.
@@ -103,9 +109,15 @@ They end at each family's lists of codes and changes, and at the text of each va
   `--without`, and a `--where` on each column that one names. Each kept row is one figure, and no
   other row is. The figures' years run from the earliest row to the latest, kept or not.
 - **Totals.** Each figure is worth exactly what its row says, whatever its decimal places. A
-  family's total for a year is the sum of the figures under its codes of that year, and the
-  families' totals add up exactly to the year's figures. A figure in a chosen year is refused if
-  its number wasn't in force. A cell's text is its exact amount, and a blank cell hides no trade.
+  family's total for a year is the sum of the figures under its codes of that year, and of any
+  late ones, and the families' totals add up exactly to the year's figures. A figure in a chosen
+  year is refused if its number wasn't in force, unless it's counted late. A cell's text is its
+  exact amount, and a blank cell hides no trade.
+- **Late figures.** With `--late`, a figure in a chosen year is late exactly if its number was in
+  force the year before, and its own year's table closes it and doesn't open it again. It's refused
+  in the first chosen year. In any other it's added to the closed code's family, whose cell is then
+  never blank. The count is the number of late figures. Where the same families and figures give a
+  series without `--late`, it changes no total and finds nothing late.
 - **Groups.** Each figure in the chosen years is in just one group, the one with its row's cells,
   and all that's said of totals holds for each group and its own figures. For each family and year,
   the groups add up exactly to the total of all the figures, which is what's given without `--by`.
@@ -122,17 +134,19 @@ Only tested:
 - Parsing the tables' lines, and splitting the CSV into rows and cells.
 - Finding the columns, trimming their cells, comparing a cell with a condition's text, and that no
   row is skipped before the conditions are applied to it.
-- Which files and conditions are refused, apart from the case above, and that all others are accepted.
+- Which files and conditions are refused, apart from the cases above, and that all others are accepted.
 - Reading the options and the files that they name, and choosing the years.
 - Calling a change a split, a merger or a renumbering.
 - Wording the lists, listing each link just once, and putting each cell in its row and column, with
   its group's cells before it.
-- Whether a cell with no trade is blank or 0.
+- Whether a cell with no figure is blank or 0.
+- That `--late` leaves the families as they are, and that its count reaches standard error.
 - All of the Python.
 
 The tests run both readers on random tables, and check the reports for random figures, conditions and
 groups against plain sums and the old reader's links. They also run the built program on 10,000 codes
-a year for 35 years with a million figures. That run takes about 2 seconds and 220 MB.
+a year for 35 years with a million figures. That run takes about 2 seconds and 220 MB, with or without
+`--late`.
 
 A breakdown costs about as much as it prints. The tests' million rows in 400 groups, over 10 years,
 take about 5 seconds and 850 MB as a table. Over 35 years, that's 490 MB of table, and takes about
