@@ -91,8 +91,8 @@ row in the first chosen year, since its code has no family then: set `--from` a 
 table closes a number and opens it again, that year's rows are the new code's, and aren't late.
 
 ## What's proved, and what's tested
-The proofs start from the tables as they were parsed, and from the rows that were taken from the CSV.
-They end at each family's lists of codes and changes, and at the text of each value. Proved:
+The proofs cover the work between reading and printing. Reading the files and the options, and laying
+out the answer, are only tested. A *figure* is a kept row of the CSV. Proved:
 - **Codes.** Each opening of a number makes one code, which lasts until a table next closes that
   number, and there are no others. Two meanings of a number never share a year. Looking up a number
   in a year finds the meaning that it had then, if it had one, and never another.
@@ -101,44 +101,43 @@ They end at each family's lists of codes and changes, and at the text of each va
   each of its sources to each of its targets, and there are no other links.
 - **Families.** Two codes in force in the chosen years share a family exactly if a chain of links
   within those years joins them. So a split or a merger is always inside one family, no family
-  could be smaller, and a code with no link is alone, even if its number was reused. The families
-  that a report is given were made from all of its tables' links.
+  could be smaller, and a code with no link is alone, even if its number was reused. Every report's
+  families are made from all of the tables' links.
 - **Changes.** A family's list has every rule that links two of its codes within the years, and no
   other rule.
-- **Kept rows.** Given which conditions each row matches, a row is kept exactly if it matches no
-  `--without`, and a `--where` on each column that one names. Each kept row is one figure, and no
-  other row is. The figures' years run from the earliest row to the latest, kept or not.
+- **Kept rows.** A row is kept exactly if it matches no `--without`, and matches a `--where` on each
+  column that has any. Each kept row is one figure, and no other row is. The default years run from
+  the earliest row to the latest, kept or not. Telling whether a row matches is only tested.
 - **Totals.** Each figure is worth exactly what its row says, whatever its decimal places. A
   family's total for a year is the sum of the figures under its codes of that year, and of any
   late ones, and the families' totals add up exactly to the year's figures. A figure in a chosen
   year is refused if its number wasn't in force, unless it's counted late. A cell's text is its
   exact amount, and a blank cell hides no trade.
 - **Late figures.** With `--late`, a figure in a chosen year is late exactly if its number was in
-  force the year before, and its own year's table closes it and doesn't open it again. It's refused
-  in the first chosen year. In any other it's added to the closed code's family, whose cell is then
-  never blank. The count is the number of late figures. Where the same families and figures give a
-  series without `--late`, it changes no total and finds nothing late.
-- **Groups.** Each figure in the chosen years is in just one group, the one with its row's cells,
-  and all that's said of totals holds for each group and its own figures. For each family and year,
-  the groups add up exactly to the total of all the figures, which is what's given without `--by`.
-  The groups are in order, and each lists just the families that it has a figure for in the chosen
-  years, once each.
+  force the year before, and its own year's table closes it and doesn't open it again. A late figure
+  in the first chosen year is refused. Any other is added to the closed code's family, whose cell is
+  then never blank, and the count of late figures is exact. If no figure is refused without `--late`,
+  then none is late with it, and each family's totals stay the same.
+- **Groups.** With `--by`, each figure in the chosen years is in just one group, the one with its
+  row's cells. The rules for totals hold in each group. For each family and year, the groups add up
+  exactly to what's given without `--by`. The groups are sorted, and each lists just the families
+  that it has a figure for in the chosen years, once each.
 
 Checked on every run: the two readers find the same codes, with the same years, and the same links.
-It's proved that both are given the same text, that the check passes only if they agree, that no
-result is written before it passes, and that a report can only be given the codes and links that
-passed. The old reader's answer is taken as `src/old_reader.py` passes it on. The check can't see
-a mistake that both readers make.
+It's proved that both read the same text, that no result is printed unless they agree, and that the
+reports use the codes and links that they agreed on. The check trusts `src/old_reader.py` to pass on
+the old reader's answer, and it can't see a mistake that both readers make.
 
 Only tested:
 - Parsing the tables' lines, and splitting the CSV into rows and cells.
 - Finding the columns, trimming their cells, comparing a cell with a condition's text, and that no
   row is skipped before the conditions are applied to it.
 - Which files and conditions are refused, apart from the cases above, and that all others are accepted.
-- Reading the options and the files that they name, and choosing the years.
+- Reading the options and the files that they name, handing them to the proved code, and choosing
+  the years.
 - Calling a change a split, a merger or a renumbering.
-- Wording the lists, listing each link just once, and putting each cell in its row and column, with
-  its group's cells before it.
+- Printing: that no family, group or change is left out, that each link is listed just once, and that
+  each amount is in the right row and column, after its group's cells.
 - Whether a cell with no figure is blank or 0.
 - That `--late` leaves the families as they are, and that its count reaches standard error.
 - All of the Python.
