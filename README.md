@@ -91,8 +91,8 @@ row in the first chosen year, since its code has no family then: set `--from` a 
 table closes a number and opens it again, that year's rows are the new code's, and aren't late.
 
 ## What's proved, and what's tested
-The proofs cover the work between reading and printing. Reading the files and the options, and laying
-out the answer, are only tested. A *figure* is a kept row of the CSV. Proved:
+The proofs start once the files and the options have been read, and stop before the answer is laid
+out. A *figure* is a kept row of the CSV. Proved:
 - **Codes.** Each opening of a number makes one code, which lasts until a table next closes that
   number, and there are no others. Two meanings of a number never share a year. Looking up a number
   in a year finds the meaning that it had then, if it had one, and never another.
@@ -106,7 +106,7 @@ out the answer, are only tested. A *figure* is a kept row of the CSV. Proved:
 - **Changes.** A family's list has every rule that links two of its codes within the years, and no
   other rule.
 - **Kept rows.** A row is kept exactly if it matches no `--without`, and matches a `--where` on each
-  column that has any. Each kept row is one figure, and no other row is. The default years run from
+  column that has any. Each kept row is one figure, and no other row is. The file's years run from
   the earliest row to the latest, kept or not. Telling whether a row matches is only tested.
 - **Totals.** Each figure is worth exactly what its row says, whatever its decimal places. A
   family's total for a year is the sum of the figures under its codes of that year, and of any
