@@ -1,12 +1,7 @@
 # Notes
 
 ## Open questions
-- **Is a figure late if its year's table closes its number and opens it again?** By the ticket's
-  words it is, but then all of the new code's first year would go to the old meaning, against rule 4.
-  Here it isn't late, even if a rule links the two meanings: it's the new code's, as without `--late`.
-- **Where does a late figure in the first chosen year go?** The code that closed has no family in
-  those years. Giving it one would break rule 9, and leaving the figure out would break rule 1. Here
-  it's refused with exit 1, and the message says to set `--from` a year earlier.
+None.
 
 ## Rules that must always hold
 1. Each year's family totals add up exactly to that year's kept rows, and so do each group's. A row
@@ -48,7 +43,10 @@
   other years only have to be well formed. Values may be negative.
 - With `--late`, a kept figure in a chosen year is late if that year's table closes its number and
   doesn't open it again. It's counted in its own year and group, in the family of the code that
-  closed, and is otherwise an ordinary figure.
+  closed, and is otherwise an ordinary figure. If the table opens the number again, the figure is the
+  new code's, even if a rule links the two meanings.
+- A late figure in the first chosen year is refused with exit 1, and the message says to set `--from`
+  a year earlier.
 - If any late figures were counted, a successful run ends by writing one line to standard error, such
   as `code-families: counted 1200 late figures`. That's the number of rows, in plain digits.
 - A column's name may be in any case and have spaces around it, in the file and in an option, so

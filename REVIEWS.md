@@ -81,3 +81,6 @@ still stand. The examples use example/tables.txt.
 13. **One value with many decimal places slows the whole run,** even from outside the chosen years. A
     million rows took 1 s, and still did with one value of 17 places. With one of 300 places they
     took 7 s, and with one of 1,074 (the smallest float, written out) 36 s and 1.1 GB.
+
+## The owner's decision on these gaps
+Gaps 8, 9, 10 and 12, and the repeated heading in 7, are faults to mend. The others stay as built.
