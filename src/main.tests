@@ -602,3 +602,54 @@ test "late rows are counted one by one, in plain digits, whichever column is sum
     expect ran.exit_code == 0 and ran.stderr == "code-families: counted 1200 late figures\n"
   })
 }
+
+const split_tables = """
+  year 2020
+  open 0901 4407 8517
+  year 2021
+  close 4407
+  open 4408 4409
+  4407 -> 4408 4409
+  year 2022
+  """
+
+// F2's last two cells in CSV.
+const split_cells =
+  `4407(2020) 4408(2021-2022) 4409(2021-2022),"2021 split, line 6: 4407 -> 4408 4409"`
+
+fn run_split(figures: Str, options: Str = "") -> CommandResult {
+  write_file("split", split_tables)
+  write_file("extract", figures)
+  run_command("series split extract {options}")
+}
+
+const subtotals = """
+  year,partner,code,value
+  2020,DE,4407,5
+  2020,World,4407,5
+  2021,DE,4408,5
+  2021,WORLD,4408,5
+  """
+
+fn misspelled(line: Int, cell: Str, condition: Str) -> CommandResult {
+  stopped(
+    2,
+    "line {line} has `{cell}`, which is like `{condition}` but doesn't match it: name each spelling in a --where or a --without",
+  )
+}
+
+test "a second spelling is refused, until a condition names it" with scenarios {
+  extract = "{subtotals}\n2021,World\u{a0},4409,1\n2021,DE,4409,1"
+  two = "--without partner=World --without partner=WORLD"
+  with_tool(() => {
+    expect run_split(subtotals, "--without partner=World")
+      == misspelled(5, "WORLD", "partner=World")
+    expect run_split(extract, two) == misspelled(6, "World\u{a0}", "partner=World")
+    expect run_split(extract, "{two} --without 'partner=World\u{a0}' --csv") == printed("""
+      family,2020,2021,codes,changes
+      F1,0,0,0901(2020-2022),
+      F2,5,6,{split_cells}
+      F3,0,0,8517(2020-2022),
+      """)
+  })
+}
