@@ -1,4 +1,5 @@
 // These tests run the real main, and the real Python reader, on a simulated machine.
+import random
 import server/scenarios { CommandResult, run_command, write_file }
 import ./old_reader { OldReader, Reading }
 
@@ -651,5 +652,65 @@ test "a second spelling is refused, until a condition names it" with scenarios {
       F2,5,6,{split_cells}
       F3,0,0,8517(2020-2022),
       """)
+  })
+}
+
+// Each list has the spellings of one name, and no two names are alike.
+const spellings: List<List<Text>> = [
+  ["Côte", "CÔTE", "Co\u{302}te", "\u{a0}co\u{302}te"],
+  ["Cote", "cote\u{202f}", "Cote\u{3000} \u{a0}"],
+  ["Co te", "CO TE"],
+  ["Gießen", "GIESSEN"],
+  ["ΟΔΟΣ", "οδος"],
+  ["", "\u{a0}"],
+]
+
+data Spelled { name: Size, text: Text }
+data Named { option: Text, column: Size, cell: Spelled }
+
+fn random_spelling(edit rng: random.Rng) -> Spelled {
+  name = rng.below(spellings.size)
+  Spelled { name, text: spellings[name][rng.below(spellings[name].size)] }
+}
+
+test "conditions name every spelling of their names, or the first other is refused" (seed: u64)
+    with scenarios {
+  var rng = random.new(seed)
+  rows = List.filled_by(1 + rng.below(8), _ => List.filled_by(2, _ => random_spelling(edit rng)))
+  named = List.filled_by(1 + rng.below(4), _ => {
+    column = rng.below(2)
+    option = if rng.below(4) == 0 { "--where" } else { "--without" }
+    Named { option, column, cell: rows[rng.below(rows.size)][column] }
+  })
+
+  // A row's value is a power of two, so the total shows just which rows were kept.
+  var extract = "year,code,value,c0,c1", total = 0, refusal: Text? = none
+  for at, row in rows {
+    extract.add("\n2020,0901,{Int(2).pow(at)}, {row[0].text},{row[1].text}\t")
+    var is_kept = true
+    for column, cell in row {
+      on_column = named.filter(condition => condition.column == column)
+      wanted = on_column.filter(condition => condition.option == "--where")
+      same = on_column.filter(condition => condition.cell == cell)
+      if same.any(condition => condition.option == "--without") { is_kept = false }
+      if same.is_empty() and not wanted.is_empty() { is_kept = false }
+      if same.is_empty() and on_column.any(condition => condition.cell.name == cell.name) {
+        refusal = refusal else "line {at + 2} has `{cell.text}`, which is like `c{column}="
+      }
+    }
+
+    if is_kept { total += Int(2).pow(at) }
+  }
+
+  options = named.map(each => "{each.option} 'c{each.column}={each.cell.text}'")
+  with_tool(() => {
+    ran = run_split(extract, "--csv {options.join(" ")}")
+    if total == 0 {
+      expect ran == stopped(2, "the conditions together keep no row")
+    } else if refusal is some(message) {
+      expect ran.exit_code == 2 and ran.stdout == "" and ran.stderr.contains(message)
+    } else {
+      expect ran.exit_code == 0 and ran.stdout.contains("\nF1,{total},")
+    }
   })
 }
