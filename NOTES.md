@@ -61,6 +61,10 @@ None.
   `--by` or `--value` naming `code`, `--by` naming the summed column or one column twice, and a
   second `--value`.
 - A malformed row is reported before a condition that matches nothing.
+- A second spelling in any row, kept or not and in any year, exits with 2. The message quotes the
+  first, by line and then from the left, and gives its line. Mistakes in the files and the years, and
+  the refusals above, come first.
+- Case goes by Unicode's default rules. So `ß` is like `SS`, but the Turkish `İ` isn't like `i`.
 - Conditions that keep rows only outside the chosen years give blank series, or no groups.
 - Groups are sorted by each `--by` column in turn, by Unicode code point. The families and their
   numbers are those of the same run without `--by`.

@@ -83,7 +83,11 @@ each partner's imports by weight, without the subtotals:
     tmp/main series tables.txt extract.csv --where flow=import --by partner --value 'net kg' \
       --without partner=World --without code=TOTAL
 
-A condition that matches no row is refused as a slip. NOTES.md has the other refusals.
+A condition that matches no row is refused as a slip. So is a second spelling: a cell that's like the
+text of a condition on its column, but equals none. Texts are alike if they differ only in case, in
+the white space around them (no-break spaces too), or in whether accents are separate characters. To
+go on, name each spelling, as in `--without partner=World --without partner=WORLD`. Other variants,
+such as `Wld`, go unnoticed. NOTES.md has the other refusals.
 
 With `--late`, a 2022 row under 851712, which ended with 2021, goes to F6 above. A line on standard
 error then says how many rows were late. A row that's two years late is still refused. So is a late

@@ -1,6 +1,7 @@
 // Breaks a series down into groups, by the cells in the `--by` columns.
 import ./catalog { Catalog }
 import ./families { Families, FamilyId }
+import ./mistake { Mistake }
 import ./series { Column, has_unknown_code, is_refused, is_series_of, share }
 import ./trade { Figure, Trade }
 
@@ -23,7 +24,9 @@ pub fn groups(catalog: Catalog, families: Families, traded: Trade) -> List<Group
   }
 
   claim if succeeds { add_up(result, catalog, families, traded) }
-  claim fails == has_unknown_code(catalog, families, traded.figures, traded.query.allows_late)
+  claim (fails Mistake)
+    == has_unknown_code(catalog, families, traded.figures, traded.query.allows_late)
+  claim if not (fails Mistake) { fails == (traded.near_miss is not none) }
 
   all = if traded.query.by.is_empty() {
     [whole(catalog, families, traded)]
@@ -31,6 +34,7 @@ pub fn groups(catalog: Catalog, families: Families, traded: Trade) -> List<Group
     by_cells(catalog, families, traded)
   }
 
+  traded.check_spellings()
   proof groups_add_up(all, catalog, families, traded)
   all
 }

@@ -714,3 +714,36 @@ test "conditions name every spelling of their names, or the first other is refus
     }
   })
 }
+
+test "a second spelling is refused even in a row that doesn't count" with scenarios {
+  row = each("2020,export,WORLD,TOTAL,n/a", "2022,import,WORLD,0901,1")
+  extract = "year,flow,partner,code,value\n2020,import,DE,0901,1\n2020,import,World,0901,1\n{row}"
+  with_tool(() => {
+    expect run_split(extract, "--where flow=import --without partner=World --to 2021")
+      == misspelled(4, "WORLD", "partner=World")
+  })
+}
+
+test "other variants go unnoticed, and groups are made exactly" with scenarios {
+  extract = "year,partner,code,value\n2020,World,0901,1\n2020,Wld,0901,2\n2020,WLD,0901,3"
+  with_tool(() => {
+    expect run_split(extract, "--without partner=World --by partner --csv") == printed("""
+      partner,family,2020,codes,changes
+      WLD,F1,3,0901(2020-2022),
+      Wld,F1,2,0901(2020-2022),
+      """)
+  })
+}
+
+test "the other refusals come before a second spelling" with scenarios {
+  (row, options, refusal) = each(
+    ("2021,DE,44o8,1", "", stopped(1, "extract:6: `44o8` isn't a code")),
+    ("2021,DE,7777,1", "", stopped(1, "extract:6: the tables have no code 7777 in 2021")),
+    ("", "--without partner=de", stopped(2, "no row matches `partner=de`")),
+    ("", "--where partner=World", stopped(2, "the conditions together keep no row")),
+    ("", "--from 2022", stopped(2, "there are no years from 2022 to 2021")),
+  )
+  with_tool(() => {
+    expect run_split("{subtotals}\n{row}", "--without partner=World {options}") == refusal
+  })
+}

@@ -1,6 +1,7 @@
 // Reads annual trade figures from CSV, exactly and at any size.
 import big { Integer }
 import csv
+import ./matcher { Matcher, NearMiss }
 import ./mistake { Mistake }
 import ./query { BadQuery, ConditionId, Query, column_name, is_kept, trimmed }
 import ./tables { Number }
@@ -16,8 +17,9 @@ pub type Trade {
   pub readonly query: Query,
   pub readonly figures: List<Figure>,
   pub readonly years: Span,
-  pub readonly places: Size,   // the most decimal places that any figure was written with
-  rows: ProofOnly<List<Row>>,  // as the CSV reader gave them
+  pub readonly places: Size,          // the most decimal places that any figure was written with
+  pub readonly near_miss: NearMiss?,  // the file's first
+  rows: ProofOnly<List<Row>>,         // as the CSV reader gave them
   kept: ProofOnly<List<Row>>,
 }
   // Each kept row is one figure, which is worth exactly what was written, and no other row is.
@@ -73,7 +75,7 @@ pub fn parse(text: Str, query: Query = Query {}) -> Trade {
   var figures = List<Figure>(), written_places = List<Size>()
   var span: Span? = none, has_match = List.filled(query.conditions.size, false)
   var rows: ProofOnly<List<Row>> = proof_only([]), kept: ProofOnly<List<Row>> = proof_only([])
-  each_row(text, query, (line, row) => {
+  near_miss = each_row(text, query, (line, row) => {
     // Each row so far has become a figure exactly if the conditions keep it.
     invariant kept == rows.filter(each => is_kept(query.conditions, each.matched))
     invariant figures.size == kept.size and written_places.size == kept.size
@@ -114,7 +116,16 @@ pub fn parse(text: Str, query: Query = Query {}) -> Trade {
     )
   }
 
-  Trade { query, figures, years: all_years, places, rows, kept }
+  Trade { query, figures, years: all_years, places, near_miss, rows, kept }
+}
+
+// `parse` leaves this to its caller, since mistakes in the years and the codes are reported first.
+pub fn Trade.check_spellings(self) {
+  miss = @near_miss else return
+  condition = @query.conditions[miss.like].written
+  fail BadQuery {
+    message: "line {miss.line} has `{miss.cell}`, which is like `{condition}` but doesn't match it: name each spelling in a --where or a --without",
+  }
 }
 
 fn note_row(edit rows: ProofOnly<List<Row>>, row: Row) { rows = proof_only(rows + [row]) }
@@ -130,7 +141,7 @@ fn add_zeros(edit units: Integer, count: Size) {
 }
 
 // This reads the header itself, since csv.named_reader wants even ignored columns' names to differ.
-fn each_row(text: Str, query: Query, handle: fn(Int, Row) fails Mistake) {
+fn each_row(text: Str, query: Query, handle: fn(Int, Row) fails Mistake) -> NearMiss? {
   {
     var reader = csv.reader(text, ',')
     if not reader.next() { fail no_figures }
@@ -140,15 +151,11 @@ fn each_row(text: Str, query: Query, handle: fn(Int, Row) fails Mistake) {
     value_at = find_column(names, query.summed, reader.line)
     group_at = query.by.map(name => find_column(names, name, reader.line))
     tested_at = query.conditions.map(condition => find_column(names, condition.column, reader.line))
+    var matcher = Matcher.new(query.conditions, tested_at)
 
     while reader.next() {
       if reader.row.size != names.size {
         fail csv.ParseError { line: reader.line, kind: :wrong_cell_count }
-      }
-
-      var matched = List<ConditionId>()
-      for id, condition in query.conditions {
-        if trimmed(reader.row[tested_at[id]]) == condition.text { matched.push(id) }
       }
 
       handle(reader.line, Row {
@@ -156,9 +163,11 @@ fn each_row(text: Str, query: Query, handle: fn(Int, Row) fails Mistake) {
         code: trimmed(reader.row[code_at]),
         value: trimmed(reader.row[value_at]),
         group: group_at.map(at => copy trimmed(reader.row[at])),
-        matched,
+        matched: matcher.read_row(reader.line, reader.row),
       })
     }
+
+    matcher.first_miss
   } catch csv.ParseError(error) {
     fail Mistake { line: error.line, message: "{error.kind.message()}" }
   }
