@@ -747,3 +747,51 @@ test "the other refusals come before a second spelling" with scenarios {
     expect run_split("{subtotals}\n{row}", "--without partner=World {options}") == refusal
   })
 }
+
+fn part_of(family: Str, span: Str, left_out: Str) -> CommandResult {
+  stopped(
+    2,
+    "the conditions on `code` keep only part of {family} for {span}: they leave out {left_out}",
+  )
+}
+
+test "conditions on `code` can't keep just part of a family" with scenarios {
+  extract = """
+    year,flow,code,value
+    2020,import,4407,100
+    2020,import,0901,3
+    2020,import,TOTAL,103
+    2021,import,4408,60
+    2021,import,4409,45
+    2021,export,4407,2
+    2022,import,4408,70
+    """
+  with_tool(() => {
+    expect run_command("series tables trade --where code=440710 --where code=440711")
+      == part_of("F2", "2020-2023", "440719 in 2022")
+    expect run_split(extract, "--where flow=import --where code=4407 --where code=4408")
+      == part_of("F2", "2020-2022", "4409 in 2021")
+  })
+}
+
+test "a family is whole without the rows that other conditions or the years leave out"
+    with scenarios {
+  extract = """
+    year,flow,code,value
+    2020,import,4407,100
+    2020,import,0901,3
+    2020,import,TOTAL,103
+    2021,import,4408,60
+    2021,export,4409,45
+    2022,import,4409,70
+    """
+  options = "--where flow=import --where code=4407 --where code=4408 --to 2021 --csv"
+  with_tool(() => {
+    expect run_split(extract, options) == printed("""
+      family,2020,2021,codes,changes
+      F1,0,0,0901(2020-2022),
+      F2,100,60,{split_cells}
+      F3,0,0,8517(2020-2022),
+      """)
+  })
+}
