@@ -2,7 +2,8 @@
 import ./catalog { Catalog }
 import ./families { Families, FamilyId }
 import ./mistake { Mistake }
-import ./series { Column, has_unknown_code, is_refused, is_series_of, share }
+import ./query { is_cut }
+import ./series { Column, belongs_to, has_unknown_code, is_refused, is_series_of, share }
 import ./trade { Figure, Trade }
 
 part proofs/breakdown
@@ -24,6 +25,7 @@ pub fn groups(catalog: Catalog, families: Families, traded: Trade) -> List<Group
   }
 
   claim if succeeds { add_up(result, catalog, families, traded) }
+  claim if succeeds { not has_partial_family(catalog, families, traded) }
   claim (fails Mistake)
     == has_unknown_code(catalog, families, traded.figures, traded.query.allows_late)
   claim if not (fails Mistake) { fails == (traded.near_miss is not none) }
@@ -121,6 +123,27 @@ spec fn is_right(group: Group, catalog: Catalog, families: Families, traded: Tra
     traded.figures_in(group.cells),
     traded.query.allows_late,
   ) and lists_its_families(group, families, traded)
+}
+
+// Whether some family has both a figure and a row that only the conditions on `code` leave out.
+spec fn has_partial_family(catalog: Catalog, families: Families, traded: Trade) -> Bool {
+  allows_late = traded.query.allows_late
+  any family: FamilyId {
+    (any figure in traded.figures {
+      belongs_to(catalog, families, allows_late, figure.year, figure.number, family)
+    })
+      and any row in traded.rows {
+        is_cut(traded.query.conditions, row.matched)
+          and belongs_to(
+            catalog,
+            families,
+            allows_late,
+            value_of_digits(row.year, 10),
+            row.code,
+            family,
+          )
+      }
+  }
 }
 
 // So no two have the same cells.

@@ -79,12 +79,22 @@ pub fn Query.keeps(self, matched: [ConditionId]) -> Bool {
 
 // A kept row matches no `--without`, and one `--where` on each column that any `--where` names.
 pub spec fn is_kept(conditions: [Condition], matched: [ConditionId]) -> Bool {
-  every id, condition in conditions {
-    match condition.kind {
-      :unwanted => not matched.has(id)
-      :wanted => any other_id, other in conditions {
-        other.kind is :wanted and other.column == condition.column and matched.has(other_id)
-      }
+  every id in 0..conditions.size { is_met(conditions, matched, id) }
+}
+
+// Whether a row is left out, but would be kept but for the conditions on `code`.
+pub spec fn is_cut(conditions: [Condition], matched: [ConditionId]) -> Bool {
+  not is_kept(conditions, matched) and every id, condition in conditions {
+    condition.column == "code" or is_met(conditions, matched, id)
+  }
+}
+
+spec fn is_met(conditions: [Condition], matched: [ConditionId], id: Int) -> Bool {
+  condition = conditions.get(id) else return false
+  match condition.kind {
+    :unwanted => not matched.has(id)
+    :wanted => any other_id, other in conditions {
+      other.kind is :wanted and other.column == condition.column and matched.has(other_id)
     }
   }
 }

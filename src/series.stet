@@ -95,7 +95,8 @@ spec fn has_each_share(
   every family: FamilyId {
     column.units_of(family) == share(catalog, families, figures, allows_late, column.year, family)
       and column.by_family.has(family) == any figure in figures {
-        figure.year == column.year and is_under(catalog, families, figure, allows_late, family)
+        figure.year == column.year
+          and is_under(catalog, families, allows_late, figure.year, figure.number, family)
       }
   }
 }
@@ -224,22 +225,37 @@ pub spec fn share(
   family: Int,
 ) -> Int {
   figures.sum(figure => {
-    is_counted = figure.year == year and is_under(catalog, families, figure, allows_late, family)
+    is_counted = figure.year == year
+      and is_under(catalog, families, allows_late, figure.year, figure.number, family)
     if is_counted { figure.units.value() } else { 0 }
   })
 }
 
-// Whether a figure's number meant one of a family's codes in the figure's year. A late figure's
-// number meant nothing in that year, and goes by the year before.
+// Whether a row's year is chosen, and a figure with its year and number would count in a family.
+pub spec fn belongs_to(
+  catalog: Catalog,
+  families: Families,
+  allows_late: Bool,
+  year: Int,
+  number: Str,
+  family: Int,
+) -> Bool {
+  families.years.first <= year <= families.years.last
+    and is_under(catalog, families, allows_late, year, number, family)
+}
+
+// Whether a number meant one of a family's codes in a year. A late figure's number meant nothing in
+// its year, and goes by the year before.
 spec fn is_under(
   catalog: Catalog,
   families: Families,
-  figure: Figure,
   allows_late: Bool,
+  year: Int,
+  number: Str,
   family: Int,
 ) -> Bool {
-  if catalog.find(figure.number, figure.year) is some(id) { return families.has_member(family, id) }
+  if catalog.find(number, year) is some(id) { return families.has_member(family, id) }
   allows_late
-    and catalog.find(figure.number, figure.year - 1) is some(closed)
+    and catalog.find(number, year - 1) is some(closed)
     and families.has_member(family, closed)
 }

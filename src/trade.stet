@@ -17,9 +17,9 @@ pub type Trade {
   pub readonly query: Query,
   pub readonly figures: List<Figure>,
   pub readonly years: Span,
-  pub readonly places: Size,          // the most decimal places that any figure was written with
+  pub readonly places: Size,  // the most decimal places that any figure was written with
   pub readonly near_miss: NearMiss?,  // the file's first
-  rows: ProofOnly<List<Row>>,         // as the CSV reader gave them
+  pub readonly rows: ProofOnly<List<Row>>,  // as the CSV reader gave them
   kept: ProofOnly<List<Row>>,
 }
   // Each kept row is one figure, which is worth exactly what was written, and no other row is.
@@ -37,7 +37,7 @@ pub spec fn Trade.figures_in(self, cells: [Text]) -> [Figure] {
 }
 
 // `value` is the cell in the summed column, and `matched` has the conditions that the row matches.
-data Row { year: Text, code: Text, value: Text, group: List<Text>, matched: List<ConditionId> }
+pub data Row { year: Text, code: Text, value: Text, group: List<Text>, matched: List<ConditionId> }
 
 spec fn are_years_of(rows: [Row], span: Span) -> Bool {
   (every row in rows { span.first <= value_of_digits(row.year, 10) <= span.last })
