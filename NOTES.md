@@ -16,6 +16,7 @@ None.
 8. Without `--late`, no figure is late, and a run takes no longer for the option being there.
 9. `--late` changes no family's number, codes or changes: they're what `families` prints for the
    same years.
+10. Conditions on `code` never give me just part of a family's trade.
 
 ## Other rules
 - The first chosen year's own table joins nothing, since it took effect before any chosen trade.
@@ -65,6 +66,12 @@ None.
   first, by line and then from the left, and gives its line. Mistakes in the files and the years, and
   the refusals above, come first.
 - Case goes by Unicode's default rules. So `ß` is like `SS`, but the Turkish `İ` isn't like `i`.
+- A row that's left out belongs to the family that would count it if it were kept, going only by its
+  year, its code and `--late`. So `TOTAL` rows, rows outside the chosen years and rows that would be
+  refused for their codes belong to none.
+- A run exits with 2 if a row would be kept but for the conditions on `code`, and its family has a
+  kept figure in the chosen years, in any group. The message names the first such row's code and
+  family. A second spelling comes first.
 - Conditions that keep rows only outside the chosen years give blank series, or no groups.
 - Groups are sorted by each `--by` column in turn, by Unicode code point. The families and their
   numbers are those of the same run without `--by`.

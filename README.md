@@ -87,7 +87,11 @@ A condition that matches no row is refused as a slip. So is a second spelling: a
 text of a condition on its column, but equals none. Texts are alike if they differ only in case, in
 the white space around them (no-break spaces too), or in whether accents are separate characters. To
 go on, name each spelling, as in `--without partner=World --without partner=WORLD`. Other variants,
-such as `Wld`, go unnoticed. NOTES.md has the other refusals.
+such as `Wld`, go unnoticed.
+
+Conditions on `code` have to keep all of a family's trade in the chosen years, or none of it. So on
+the example, `--where code=440710 --where code=440711` is refused, since it leaves 440719 out of F2.
+NOTES.md has the other refusals.
 
 With `--late`, a 2022 row under 851712, which ended with 2021, goes to F6 above. A line on standard
 error then says how many rows were late. A row that's two years late is still refused. So is a late

@@ -1,8 +1,8 @@
 // Breaks a series down into groups, by the cells in the `--by` columns.
 import ./catalog { Catalog }
-import ./families { Families, FamilyId }
+import ./families { Families, FamilyId, family_name }
 import ./mistake { Mistake }
-import ./query { is_cut }
+import ./query { BadQuery, is_cut }
 import ./series { Column, belongs_to, has_unknown_code, is_refused, is_series_of, share }
 import ./trade { Figure, Trade }
 
@@ -25,10 +25,11 @@ pub fn groups(catalog: Catalog, families: Families, traded: Trade) -> List<Group
   }
 
   claim if succeeds { add_up(result, catalog, families, traded) }
-  claim if succeeds { not has_partial_family(catalog, families, traded) }
   claim (fails Mistake)
     == has_unknown_code(catalog, families, traded.figures, traded.query.allows_late)
-  claim if not (fails Mistake) { fails == (traded.near_miss is not none) }
+  claim if not (fails Mistake) {
+    fails == (traded.near_miss is not none or has_partial_family(catalog, families, traded))
+  }
 
   all = if traded.query.by.is_empty() {
     [whole(catalog, families, traded)]
@@ -37,6 +38,7 @@ pub fn groups(catalog: Catalog, families: Families, traded: Trade) -> List<Group
   }
 
   traded.check_spellings()
+  check_families_are_whole(all, catalog, families, traded)
   proof groups_add_up(all, catalog, families, traded)
   all
 }
@@ -100,6 +102,50 @@ fn by_cells(catalog: Catalog, families: Families, traded: Trade) -> List<Group> 
   all
 }
 
+fn check_families_are_whole(all: [Group], catalog: Catalog, families: Families, traded: Trade) {
+  proved require families.codes == catalog.codes
+  proved require every group in all { is_right(group, catalog, families, traded) }
+  proved require has_every_figure(all, families, traded.figures)
+
+  claim fails == has_partial_family(catalog, families, traded)
+
+  if traded.cut.is_empty() { return }
+  with_figures = Set.of(all.flat_map(group => families_with_figures(group.columns)))
+  prove every family: FamilyId {
+    with_figures.has(family) == has_figure(catalog, families, traded, family)
+  } by {
+    columns_have_the_figures(all, catalog, families, traded, family)
+  }
+
+  numbers = numbers_in(catalog, families, with_figures)
+  for row in traded.cut {
+    // This only saves looking up the family, which takes much longer.
+    if not numbers.has(row.code) { continue }
+    family = series.family_of(catalog, families, traded.query.allows_late, row.year, row.code)
+      else continue
+    if with_figures.has(family) {
+      fail BadQuery {
+        message: "the conditions on `code` keep only part of {family_name(family)} for {families.years}: they leave out {row.code} in {row.year}",
+      }
+    }
+  }
+}
+
+fn numbers_in(catalog: Catalog, families: Families, chosen: Set<FamilyId>) -> Set<Text> {
+  proved require families.codes == catalog.codes
+
+  claim every id, code in catalog.codes {
+    if families.of_code[id] is some(family) and chosen.has(family) { result.has(code.number) }
+  }
+
+  var numbers = Set<Text>()
+  for id, code in catalog.codes {
+    if families.of_code[id] is some(family) and chosen.has(family) { numbers.add(code.number) }
+  }
+
+  numbers
+}
+
 fn put_in_order(edit all: List<Group>) {
   proved require every j in 0..all.size {
     every i in 0..j { all[i].cells != all[j].cells }
@@ -127,22 +173,18 @@ spec fn is_right(group: Group, catalog: Catalog, families: Families, traded: Tra
 
 // Whether some family has both a figure and a row that only the conditions on `code` leave out.
 spec fn has_partial_family(catalog: Catalog, families: Families, traded: Trade) -> Bool {
-  allows_late = traded.query.allows_late
   any family: FamilyId {
-    (any figure in traded.figures {
-      belongs_to(catalog, families, allows_late, figure.year, figure.number, family)
-    })
-      and any row in traded.rows {
-        is_cut(traded.query.conditions, row.matched)
-          and belongs_to(
-            catalog,
-            families,
-            allows_late,
-            value_of_digits(row.year, 10),
-            row.code,
-            family,
-          )
-      }
+    has_figure(catalog, families, traded, family) and any row in traded.rows {
+      year = value_of_digits(row.year, 10)
+      is_cut(traded.query.conditions, row.matched)
+        and belongs_to(catalog, families, traded.query.allows_late, year, row.code, family)
+    }
+  }
+}
+
+spec fn has_figure(catalog: Catalog, families: Families, traded: Trade, family: Int) -> Bool {
+  any figure in traded.figures {
+    belongs_to(catalog, families, traded.query.allows_late, figure.year, figure.number, family)
   }
 }
 

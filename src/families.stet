@@ -7,6 +7,8 @@ import ./years { Span }
 // Families are numbered from 0, in the order of their first codes.
 pub type FamilyId = Size
 
+pub fn family_name(family: FamilyId) -> Text { "F{family + 1}" }
+
 pub type Families {
   pub readonly years: Span,
   pub readonly count: Size,

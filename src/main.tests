@@ -795,3 +795,24 @@ test "a family is whole without the rows that other conditions or the years leav
       """)
   })
 }
+
+test "a row that's left out belongs to a family only if it could be counted" with scenarios {
+  extract = "year,code,value\n2020,0901,1\n2021,4408,2"
+  with_tool(() => {
+    expect run_split("{extract}\n2020,4407,0", "--without code=4407")
+      == part_of("F2", "2020-2021", "4407 in 2020")
+    expect run_split("{extract}\n2021,4407,n/a", "--without code=4407 --late")
+      == part_of("F2", "2020-2021", "4407 in 2021")
+    (year, options) = each((2021, ""), (2021, "--late --from 2021"), (2022, "--late"))
+    expect run_split("{extract}\n{year},4407,1", "--without code=4407 {options}").exit_code == 0
+  })
+}
+
+test "an unknown code is reported before part of a family" with scenarios {
+  with_tool(() => {
+    expect run_split(
+      "year,code,value\n2020,4407,1\n2021,4408,2\n2021,7777,3",
+      "--without code=4407",
+    ) == stopped(1, "extract:4: the tables have no code 7777 in 2021")
+  })
+}

@@ -72,9 +72,23 @@ fn Condition.parse(kind: Kind, written: Str) -> Condition {
 pub fn Query.keeps(self, matched: [ConditionId]) -> Bool {
   claim result == is_kept(@conditions, matched)
 
-  matched.all(id => @conditions[id].kind is :wanted) and @conditions.all(condition => {
-    condition.kind is :unwanted or matched.any(id => @conditions[id].column == condition.column)
-  })
+  @keeps_but_for(matched, _ => false)
+}
+
+// Whether only the conditions on `code` leave out a row.
+pub fn Query.cuts(self, matched: [ConditionId]) -> Bool {
+  claim result == is_cut(@conditions, matched)
+
+  not @keeps(matched) and @keeps_but_for(matched, condition => condition.column == "code")
+}
+
+fn Query.keeps_but_for(self, matched: [ConditionId], is_waived: fn(Condition) -> Bool) -> Bool {
+  matched.all(id => @conditions[id].kind is :wanted or is_waived(@conditions[id]))
+    and @conditions.all(condition => {
+      condition.kind is :unwanted
+        or is_waived(condition)
+        or matched.any(id => @conditions[id].column == condition.column)
+    })
 }
 
 // A kept row matches no `--without`, and one `--where` on each column that any `--where` names.

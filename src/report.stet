@@ -5,7 +5,7 @@ import unicode
 import ./breakdown { Group }
 import ./catalog { Catalog, CodeId }
 import ./causes { Cause, Explanation }
-import ./families { Families, FamilyId }
+import ./families { Families, FamilyId, family_name }
 import ./history { History }
 import ./series { Column, adds_up }
 import ./trade { Trade, is_worth, value_text }
@@ -133,8 +133,6 @@ fn total_cell(traded: Trade, group: Group, column: Column) -> Text? {
 spec fn shows(cell: Text?, units: Int, places: Int) -> Bool {
   if cell is some(text) { is_worth(text, units, places) } else { units == 0 }
 }
-
-fn family_name(family: FamilyId) -> Text { "F{family + 1}" }
 
 fn members_text(explanation: Explanation) -> Text {
   explanation.members.map(code => "{code}").join(" ")

@@ -1,9 +1,10 @@
 // Adds up each family's trade, year by year.
 import big { Integer }
-import ./catalog { Catalog, CodeId }
+import ./catalog { Catalog }
 import ./families { Families, FamilyId }
 import ./mistake { Mistake }
 import ./trade { Figure }
+import ./years { Year }
 
 // One year of the series. `by_family` has only the families with a figure, so that a column of a
 // few figures is cheap, however many families there are.
@@ -152,11 +153,8 @@ fn column_for(
     )
 
     if figure.year != year { continue }
-    id = catalog.find(figure.number, year) else late_code(catalog, families, figure, allows_late)
-
-    // So the panic below is never reached.
-    prove families.of_code[id] is not none
-    home = families.of_code[id] else panic("a code in force in the families' years has a family")
+    home = family_of(catalog, families, allows_late, figure.year, figure.number)
+      else fail refusal(catalog, families, figure, allows_late)
     edit units = by_family.get_or_insert(home, zero)
     units = units.add(figure.units)
     total = total.add(figure.units)
@@ -165,21 +163,37 @@ fn column_for(
   Column { year, by_family, total }
 }
 
-// Returns the code for a figure whose number isn't in force, or refuses the figure.
-fn late_code(catalog: Catalog, families: Families, figure: Figure, allows_late: Bool) -> CodeId {
-  unknown = "the tables have no code {figure.number} in {figure.year}"
-  closed = if allows_late { catalog.find_closed(figure.number, figure.year) } else { none }
-  id = closed else fail Mistake { line: figure.line, message: unknown }
+// Returns the family that counts a row, or that would if the row were kept.
+pub fn family_of(
+  catalog: Catalog,
+  families: Families,
+  allows_late: Bool,
+  year: Year,
+  number: Str,
+) -> FamilyId? {
+  proved require families.codes == catalog.codes
 
-  // A code that ended before the chosen years has no family, and a late figure can't add one.
-  if figure.year == families.years.first {
-    fail Mistake {
-      line: figure.line,
-      message: "{unknown}, and the one that closed has no family in {families.years}: set --from {figure.year - 1}",
-    }
+  claim every family: FamilyId {
+    (result == family) == belongs_to(catalog, families, allows_late, year, number, family)
   }
 
-  id
+  if not families.years.has(year) { return none }
+  if catalog.find(number, year) is some(id) { return families.of_code[id] }
+  if allows_late { families.of_code[try catalog.find_closed(number, year)] } else { none }
+}
+
+// Says why a figure in a chosen year has no family.
+fn refusal(catalog: Catalog, families: Families, figure: Figure, allows_late: Bool) -> Mistake {
+  var message = "the tables have no code {figure.number} in {figure.year}"
+
+  // A code that ended before the chosen years has no family, and a late figure can't add one.
+  if allows_late and catalog.find_closed(figure.number, figure.year) is not none {
+    message.add(
+      ", and the one that closed has no family in {families.years}: set --from {figure.year - 1}"
+    )
+  }
+
+  Mistake { line: figure.line, message }
 }
 
 // How many of the figures a series counts late, if it allows them and refuses none.

@@ -153,3 +153,29 @@ proof fn figures_have_a_family(
     prove column.has_figures()
   }
 }
+
+proof fn columns_have_the_figures(
+  all: [Group],
+  catalog: Catalog,
+  families: Families,
+  traded: Trade,
+  family: FamilyId,
+) {
+  require every group in all { is_right(group, catalog, families, traded) }
+  require has_every_figure(all, families, traded.figures)
+
+  claim has_figure(catalog, families, traded, family) == any group in all {
+    any column in group.columns { column.by_family.has(family) }
+  }
+
+  prove every figure in traded.figures {
+    every group in all {
+      if group.cells == figure.group
+          and belongs_to(
+            catalog, families, traded.query.allows_late, figure.year, figure.number, family,
+          ) {
+        group.columns[figure.year - families.years.first].by_family.has(family)
+      }
+    }
+  }
+}
