@@ -816,3 +816,49 @@ test "an unknown code is reported before part of a family" with scenarios {
     ) == stopped(1, "extract:4: the tables have no code 7777 in 2021")
   })
 }
+
+const weights = """
+  year,partner,code,value,kg
+  2020,DE,4407,300,
+  2020,DE,0901,1,9
+  2020,DE,TOTAL,301,
+  2020,CN,0901,2,4
+  2020,CN,8517,6,
+  2021,DE,4408,200,70
+  2021,DE,4409,140,
+  2021,CN,4408,8,3
+  2021,CN,0901,5,
+  """
+
+test "a cell with an unknown amount is blank, unless it has a figure" with scenarios {
+  with_tool(() => {
+    write_file("few", "year,code,value,kg\n2020,440710,300,\n2020,090111,1,9\n2021,440710,340,70")
+    expect run_command("series tables few --value kg --without kg= --csv").stdout
+      .contains("\nF2,,70,440710(")
+    expect run_split(weights, "--value kg --without kg=") == printed("""
+      family  2020  2021
+      F1        13     -
+      F2         -    73
+      F3         -     0
+      total     13    73
+
+      3 families for 2020-2021
+      F1: 0901(2020-2022)
+      F2: 4407(2020) 4408(2021-2022) 4409(2021-2022)
+        2021 split, line 6: 4407 -> 4408 4409
+      F3: 8517(2020-2022)
+      """)
+  })
+}
+
+test "an unknown amount blanks only its own group's cell, and lists no family" with scenarios {
+  with_tool(() => {
+    expect run_split(weights, "--value kg --without kg= --by partner --csv") == printed("""
+      partner,family,2020,2021,codes,changes
+      CN,F1,4,,0901(2020-2022),
+      CN,F2,0,3,{split_cells}
+      DE,F1,9,0,0901(2020-2022),
+      DE,F2,,70,{split_cells}
+      """)
+  })
+}
