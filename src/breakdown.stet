@@ -2,7 +2,7 @@
 import ./catalog { Catalog }
 import ./families { Families, FamilyId, family_name }
 import ./mistake { Mistake }
-import ./query { BadQuery, is_cut }
+import ./query { BadQuery, is_cut, is_unknown }
 import ./series { Column, belongs_to, has_unknown_code, is_refused, is_series_of, share }
 import ./trade { Figure, Trade }
 
@@ -185,6 +185,23 @@ spec fn has_partial_family(catalog: Catalog, families: Families, traded: Trade) 
 spec fn has_figure(catalog: Catalog, families: Families, traded: Trade, family: Int) -> Bool {
   any figure in traded.figures {
     belongs_to(catalog, families, traded.query.allows_late, figure.year, figure.number, family)
+  }
+}
+
+// Whether a row with an unknown amount belongs in a group's cell for a year and a family.
+pub spec fn has_unknown_amount(
+  catalog: Catalog,
+  families: Families,
+  traded: Trade,
+  cells: [Text],
+  year: Int,
+  family: Int,
+) -> Bool {
+  any row in traded.rows {
+    is_unknown(traded.query, row.matched)
+      and row.group == cells
+      and value_of_digits(row.year, 10) == year
+      and belongs_to(catalog, families, traded.query.allows_late, year, row.code, family)
   }
 }
 

@@ -103,6 +103,15 @@ pub spec fn is_cut(conditions: [Condition], matched: [ConditionId]) -> Bool {
   }
 }
 
+// Whether a row is left out, but would be kept but for a `--without` with empty text on the summed
+// column.
+pub spec fn is_unknown(query: Query, matched: [ConditionId]) -> Bool {
+  not is_kept(query.conditions, matched) and every id, condition in query.conditions {
+    (condition.kind is :unwanted and condition.column == query.summed and condition.text == "")
+      or is_met(query.conditions, matched, id)
+  }
+}
+
 spec fn is_met(conditions: [Condition], matched: [ConditionId], id: Int) -> Bool {
   condition = conditions.get(id) else return false
   match condition.kind {

@@ -2,7 +2,7 @@
 import big { Integer }
 import csv
 import unicode
-import ./breakdown { Group }
+import ./breakdown { Group, has_unknown_amount }
 import ./catalog { Catalog, CodeId }
 import ./causes { Cause, Explanation }
 import ./families { Families, FamilyId, family_name }
@@ -51,7 +51,15 @@ pub fn series_table(history: History, families: Families, traded: Trade) -> Text
     labels: List<Text> = group.cells.map(cell => if cell.is_empty() { "(blank)" } else { cell })
     for family in group.listed {
       cells = group.columns.map(
-        column => family_cell(traded, group, column, family, explanations[family]) else "-"
+        column => family_cell(
+          history.catalog,
+          families,
+          traded,
+          group,
+          column,
+          family,
+          explanations[family],
+        ) else "-"
       )
       rows.push(labels + [family_name(family)] + cells)
     }
@@ -80,7 +88,15 @@ pub fn series_csv(history: History, families: Families, traded: Trade) -> Text {
   for group in breakdown.groups(history.catalog, families, traded) {
     for family in group.listed {
       cells = group.columns.map(
-        column => family_cell(traded, group, column, family, explanations[family]) else ""
+        column => family_cell(
+          history.catalog,
+          families,
+          traded,
+          group,
+          column,
+          family,
+          explanations[family],
+        ) else ""
       )
       writer.write_row(group.cells + [family_name(family)] + cells + descriptions[family])
     }
@@ -103,6 +119,8 @@ fn headings(families: Families, traded: Trade) -> List<Text> {
 // A 0 would say that nothing was traded, so this is none if the group has no figures that year, or
 // the family had neither a code that year nor a late figure.
 fn family_cell(
+  catalog: Catalog,
+  families: Families,
   traded: Trade,
   group: Group,
   column: Column,
@@ -113,6 +131,9 @@ fn family_cell(
 
   claim shows(result, column.units_of(family), traded.places)
   claim if column.by_family.has(family) { result is not none }
+  claim if has_unknown_amount(catalog, families, traded, group.cells, column.year, family) {
+    column.by_family.has(family) or result is none
+  }
 
   if column.by_family.get(family) is some(units) { return value_text(units, traded.places) }
   is_in_force = explanation.members.any(code => code.years.has(column.year))

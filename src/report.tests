@@ -9,7 +9,7 @@ import ./tables as table_syntax
 import ./years { Span }
 
 // A row of trade, under a code as the reports print it, such as `11(2020-2022)`.
-data Sale { year: Int, code: Text, number: Text, cents: Int }
+data Sale { year: Int, code: Text, number: Text, cents: Int, is_known: Bool = true }
 
 // Trades at random under the old reader's codes, in no order, and not at all in one of the years.
 fn random_sales(seed: u64, tables: Str) -> List<Sale> {
@@ -60,8 +60,9 @@ fn trade_of(sales: [Sale]) -> Trade {
 
 // What a reader would work out by hand, from the figures and a family's printed codes.
 fn cell_by_hand(sales: [Sale], codes: [Str], year: Int) -> Text? {
-  of_year = sales.filter(sale => sale.year == year)
+  of_year = sales.filter(sale => sale.year == year and sale.is_known)
   has_sale = of_year.any(sale => codes.has(sale.code))
+  if not has_sale and sales.any(sale => sale.year == year and codes.has(sale.code)) { return none }
   if of_year.is_empty() or not (has_sale or codes.any(code => was_in_force(code, year))) {
     return none
   }
@@ -181,20 +182,29 @@ fn is_kept_by_hand(row: Tagged, choices: [Choice]) -> Bool {
   true
 }
 
-// The rows that should be left out have a code and an amount that can't be read.
+// The known rows that should be left out have a code and an amount that can't be read.
 fn extract_of(rows: [Tagged], choices: [Choice]) -> Text {
   lines = rows.map(row => {
-    figure = "{row.sale.number},{decimal.text(row.sale.cents, 2)}"
-    "{row.sale.year},{row.tags.join(" ,\t")},{if is_kept_by_hand(row, choices) { figure } else { "TOTAL,n/a" }}"
+    figure = if not row.sale.is_known {
+      "{row.sale.number}, "
+    } else if is_kept_by_hand(row, choices) {
+      "{row.sale.number},{decimal.text(row.sale.cents, 2)}"
+    } else {
+      "TOTAL,n/a"
+    }
+
+    "{row.sale.year},{row.tags.join(" ,\t")},{figure}"
   })
 
   "year,c0,c1,c2,code,kg\n{lines.join("\n")}"
 }
 
-fn query_of(choices: [Choice], by: [Size], allows_late: Bool) -> Query {
+fn query_of(choices: [Choice], by: [Size], allows_late: Bool, has_unknown: Bool) -> Query {
+  empty: List<Text> = if has_unknown { ["kg="] } else { [] }
   Query.new(
     choices.filter(choice => choice.is_wanted).map(choice => "c{choice.column}={choice.tag}"),
-    choices.filter(choice => not choice.is_wanted).map(choice => "c{choice.column}={choice.tag}"),
+    choices.filter(choice => not choice.is_wanted).map(choice => "c{choice.column}={choice.tag}")
+      + empty,
     "kg",
     by.map(column => "c{column}"),
     allows_late,
@@ -229,6 +239,15 @@ test "late figures match sums by hand" (seed: u64, one: SampleYear, other: Sampl
   check_extract(seed, tables, sales, span, allows_late: each(true, false))
 }
 
+test "unknown amounts match cells by hand" (seed: u64, one: SampleYear, other: SampleYear) {
+  var rng = random.new(~seed)
+  tables = samples.random_tables(seed, _ => {})
+  span = Span { first: min(one, other), last: max(one, other) }
+  sales = random_late_sales(seed, tables).map(sale => Sale { ..sale, is_known: false })
+    + random_sales(seed, tables).map(sale => Sale { ..sale, is_known: rng.below(3) > 0 })
+  check_extract(seed, tables, sales, span, allows_late: each(true, false))
+}
+
 // Checks both forms of a series of some sales, with random conditions and groups.
 fn check_extract(seed: u64, tables: Str, all_sales: [Sale], span: Span, allows_late: Bool) {
   var rng = random.new(seed), by: List<Size> = [0, 1, 2]
@@ -243,17 +262,15 @@ fn check_extract(seed: u64, tables: Str, all_sales: [Sale], span: Span, allows_l
     Choice { is_wanted: rng.below(3) > 0, column, tag: tags[rng.below(3 + 2 * column)] }
   })
 
-  kept = rows.filter(row => is_kept_by_hand(row, choices))
+  query = query_of(choices, by, allows_late, all_sales.any(sale => not sale.is_known))
+  kept = rows.filter(row => row.sale.is_known and is_kept_by_hand(row, choices))
   has_slip = choices.any(choice => rows.all(row => row.tags[choice.column] != choice.tag))
   if has_slip or kept.is_empty() {
-    expect trade.parse(
-      extract_of(rows, choices),
-      query_of(choices, by, allows_late),
-    ) fails BadQuery { .. }
+    expect trade.parse(extract_of(rows, choices), query) fails BadQuery { .. }
     return
   }
 
-  traded = trade.parse(extract_of(rows, choices), query_of(choices, by, allows_late))
+  traded = trade.parse(extract_of(rows, choices), query)
   years = rows.map(row => row.sale.year)
   expect years.min() == traded.years.first and years.max() == traded.years.last
 
@@ -276,8 +293,15 @@ fn check_extract(seed: u64, tables: Str, all_sales: [Sale], span: Span, allows_l
   var in_csv = List<List<Text>>(), in_table = List<Text>()
   in_csv.push(heading + ["codes"])
   in_table.push(heading.join(" "))
-  for (key, sales) in groups_by_hand(kept, by) {
-    traded_codes = sales.filter(sale => span.has(sale.year)).map(sale => copy sale.code)
+  unknown = rows.filter(row => {
+    not row.sale.is_known
+      and is_kept_by_hand(row, choices)
+      and family_by_hand(row.sale, members, span, allows_late) is not none
+  })
+
+  for (key, sales) in groups_by_hand(kept + unknown, by) {
+    traded_codes =
+      sales.filter(sale => sale.is_known and span.has(sale.year)).map(sale => copy sale.code)
     if not by.is_empty() and traded_codes.is_empty() { continue }
     label = key.map(cell => if cell == "" { "(blank) " } else { "{cell} " }).join("")
     for at, text in members {
