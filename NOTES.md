@@ -1,7 +1,10 @@
 # Notes
 
 ## Open questions
-None.
+- **What of a row that both `--without kg=` and a condition on `code` leave out?** By the ticket's
+  words, neither alone keeps it out, so its amount isn't unknown and it's no part of a family. Here
+  it's like any other row that's left out. So if it's all that a family has in a year, that cell can
+  read 0, where it's blank without the condition on `code`. No known amount is lost.
 
 ## Rules that must always hold
 1. Each year's family totals add up exactly to that year's kept rows, and so do each group's. A row
@@ -17,6 +20,7 @@ None.
 9. `--late` changes no family's number, codes or changes: they're what `families` prints for the
    same years.
 10. Conditions on `code` never give me just part of a family's trade.
+11. A cell with an unknown amount and no figure never reads 0.
 
 ## Other rules
 - The first chosen year's own table joins nothing, since it took effect before any chosen trade.
@@ -39,7 +43,11 @@ None.
 - Families are numbered by their lowest codes, so F3 may be other goods when other years are chosen.
 - A series has 0 where a family had a code but no figure. It has `-`, or an empty cell in CSV, where
   the family had no code, or the year has no kept figures at all (with `--by`, none in that group).
-  But a cell with a late figure always has its amount, even a 0.
+  It's also blank where an amount is unknown. But a cell with a figure, late or not, always has its
+  amount, even a 0.
+- A row's amount is unknown if the row would be kept but for a `--without` with empty text on the
+  summed column. That affects only its family's cell for its year and group. It lists no family or
+  group, changes no total and isn't counted as late.
 - A kept figure in a chosen year is refused if its code wasn't in force, unless it's late. Those in
   other years only have to be well formed. Values may be negative.
 - With `--late`, a kept figure in a chosen year is late if that year's table closes its number and

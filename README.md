@@ -93,6 +93,10 @@ Conditions on `code` have to keep all of a family's trade in the chosen years, o
 the example, `--where code=440710 --where code=440711` is refused, since it leaves 440719 out of F2.
 NOTES.md has the other refusals.
 
+An empty amount is refused, unless it's left out, as by `--value kg --without kg=`. The amount is then
+unknown, so its cell is blank and not 0. A cell with both known and unknown amounts shows just the
+known sum, and so does a total.
+
 With `--late`, a 2022 row under 851712, which ended with 2021, goes to F6 above. A line on standard
 error then says how many rows were late. A row that's two years late is still refused. So is a late
 row in the first chosen year, since its code has no family then: set `--from` a year earlier. If a

@@ -8,8 +8,15 @@ import ./trade { Figure, Trade }
 
 part proofs/breakdown
 
-// `listed` has the families that get a row.
-pub data Group { cells: List<Text>, listed: List<FamilyId>, columns: List<Column> }
+pub data Group {
+  cells: List<Text>,
+  listed: List<FamilyId>,  // the families that get a row
+  columns: List<Column>,
+  unknown: Set<Place>,  // where a row's amount is unknown
+}
+
+// A cell of a group's series.
+pub data Place { year: Int, family: FamilyId }
 
 // Returns the groups to print, in order. With no `--by` there's just one, which has no cells and
 // lists every family.
@@ -55,7 +62,12 @@ fn whole(catalog: Catalog, families: Families, traded: Trade) -> Group {
   listed = List.filled_by(families.count, family => FamilyId(family))
   prove traded.figures_in([]) == traded.figures
   columns = series.columns(catalog, families, traded.figures, traded.query.allows_late)
-  Group { cells: [], listed, columns }
+  Group {
+    cells: [],
+    listed,
+    columns,
+    unknown: unknown_places(catalog, families, traded).get([]) else Set(),
+  }
 }
 
 fn by_cells(catalog: Catalog, families: Families, traded: Trade) -> List<Group> {
@@ -73,6 +85,7 @@ fn by_cells(catalog: Catalog, families: Families, traded: Trade) -> List<Group> 
 
   var all = List<Group>()
   parts = traded.figures.group_by(figure => figure.group)
+  unknown = unknown_places(catalog, families, traded)
   for cells, figures in parts {
     invariant every group in all { is_right(group, catalog, families, traded) }
     invariant every group in all { not _rest.has(group.cells) }
@@ -95,11 +108,51 @@ fn by_cells(catalog: Catalog, families: Families, traded: Trade) -> List<Group> 
     columns = series.columns(catalog, families, figures, traded.query.allows_late)
     listed = families_with_figures(columns)
     proof figures_have_a_family(columns, catalog, families, figures, traded.query.allows_late)
-    if not listed.is_empty() { all.push(Group { cells, listed, columns }) }
+    if not listed.is_empty() {
+      all.push(Group { cells, listed, columns, unknown: unknown.get(cells) else Set() })
+    }
   }
 
   put_in_order(edit all)
   all
+}
+
+// Returns the places with an unknown amount, for each group that has any.
+fn unknown_places(
+  catalog: Catalog,
+  families: Families,
+  traded: Trade,
+) -> Map<List<Text>, Set<Place>> {
+  proved require families.codes == catalog.codes
+
+  claim every cells: List<Text> {
+    every place: Place {
+      (result.get(cells) is some(places) and places.has(place))
+        == has_unknown_amount(catalog, families, traded, cells, place)
+    }
+  }
+
+  var by_group = Map<List<Text>, Set<Place>>()
+  for at, row in traded.unknown {
+    invariant every cells: List<Text> {
+      every place: Place {
+        (by_group.get(cells) is some(places) and places.has(place))
+          == any done in traded.unknown[..at] {
+            done.group == cells
+              and done.year == place.year
+              and belongs_to(
+                catalog, families, traded.query.allows_late, done.year, done.code, place.family,
+              )
+          }
+      }
+    }
+
+    family = series.family_of(catalog, families, traded.query.allows_late, row.year, row.code)
+      else continue
+    by_group.get_or_insert(row.group, Set()).add(Place { year: row.year, family })
+  }
+
+  by_group
 }
 
 fn check_families_are_whole(all: [Group], catalog: Catalog, families: Families, traded: Trade) {
@@ -160,7 +213,8 @@ fn put_in_order(edit all: List<Group>) {
   }
 }
 
-// A group is the series of just its own figures, and lists the families that it should.
+// A group is the series of just its own figures, lists the families that it should, and knows where
+// its own amounts are unknown.
 spec fn is_right(group: Group, catalog: Catalog, families: Families, traded: Trade) -> Bool {
   is_series_of(
     group.columns,
@@ -168,7 +222,11 @@ spec fn is_right(group: Group, catalog: Catalog, families: Families, traded: Tra
     families,
     traded.figures_in(group.cells),
     traded.query.allows_late,
-  ) and lists_its_families(group, families, traded)
+  )
+    and lists_its_families(group, families, traded)
+    and every place: Place {
+      group.unknown.has(place) == has_unknown_amount(catalog, families, traded, group.cells, place)
+    }
 }
 
 // Whether some family has both a figure and a row that only the conditions on `code` leave out.
@@ -188,20 +246,21 @@ spec fn has_figure(catalog: Catalog, families: Families, traded: Trade, family: 
   }
 }
 
-// Whether a row with an unknown amount belongs in a group's cell for a year and a family.
-pub spec fn has_unknown_amount(
+// Whether a row with an unknown amount belongs at a place in the group with these cells.
+spec fn has_unknown_amount(
   catalog: Catalog,
   families: Families,
   traded: Trade,
   cells: [Text],
-  year: Int,
-  family: Int,
+  place: Place,
 ) -> Bool {
   any row in traded.rows {
     is_unknown(traded.query, row.matched)
       and row.group == cells
-      and value_of_digits(row.year, 10) == year
-      and belongs_to(catalog, families, traded.query.allows_late, year, row.code, family)
+      and value_of_digits(row.year, 10) == place.year
+      and belongs_to(
+        catalog, families, traded.query.allows_late, place.year, row.code, place.family,
+      )
   }
 }
 

@@ -862,3 +862,28 @@ test "an unknown amount blanks only its own group's cell, and lists no family" w
       """)
   })
 }
+
+test "only an empty amount is unknown, and not any other reason to leave a row out" with scenarios {
+  (cells, options) = each(
+    ("n/a,a", "--without kg=n/a"),
+    ("7,", "--without note="),
+    (",a", "--where kg=1"),
+    (",a", "--where kg=1 --without kg="),
+    (",b", "--without kg= --without note=b"),
+    (",a", "--without kg= --without code=8517"),
+  )
+  with_tool(() => {
+    extract = "year,code,kg,note\n2020,0901,1,a\n2020,8517,{cells}\n2020,TOTAL,1,a"
+    expect run_split(extract, "--value kg --without code=TOTAL --csv {options}").stdout
+      .ends_with("\nF3,0,8517(2020-2022),\n")
+  })
+}
+
+test "an unknown amount that's late blanks its family's cell, but isn't counted" with scenarios {
+  extract = "year,code,value\n2020,4407,5\n2021,0901,1\n2021,4407,\n2021,7777,"
+  (option, cell) = each(("--late", ""), ("", "0"))
+  with_tool(() => {
+    ran = run_split(extract, "--without value= --csv {option}")
+    expect ran.stdout.contains("\nF2,5,{cell},4407(") and ran.stderr == ""
+  })
+}

@@ -82,12 +82,23 @@ pub fn Query.cuts(self, matched: [ConditionId]) -> Bool {
   not @keeps(matched) and @keeps_but_for(matched, condition => condition.column == "code")
 }
 
+// Whether a row is left out only because its amount is empty.
+pub fn Query.lacks_amount(self, matched: [ConditionId]) -> Bool {
+  claim result == is_unknown(self, matched)
+
+  not @keeps(matched) and @keeps_but_for(matched, condition => {
+    condition.kind is :unwanted and condition.column == @summed and condition.text.is_empty()
+  })
+}
+
 fn Query.keeps_but_for(self, matched: [ConditionId], is_waived: fn(Condition) -> Bool) -> Bool {
   matched.all(id => @conditions[id].kind is :wanted or is_waived(@conditions[id]))
     and @conditions.all(condition => {
       condition.kind is :unwanted
         or is_waived(condition)
-        or matched.any(id => @conditions[id].column == condition.column)
+        or matched.any(
+          id => @conditions[id].kind is :wanted and @conditions[id].column == condition.column
+        )
     })
 }
 

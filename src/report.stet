@@ -2,7 +2,7 @@
 import big { Integer }
 import csv
 import unicode
-import ./breakdown { Group, has_unknown_amount }
+import ./breakdown { Group, Place }
 import ./catalog { Catalog, CodeId }
 import ./causes { Cause, Explanation }
 import ./families { Families, FamilyId, family_name }
@@ -51,15 +51,7 @@ pub fn series_table(history: History, families: Families, traded: Trade) -> Text
     labels: List<Text> = group.cells.map(cell => if cell.is_empty() { "(blank)" } else { cell })
     for family in group.listed {
       cells = group.columns.map(
-        column => family_cell(
-          history.catalog,
-          families,
-          traded,
-          group,
-          column,
-          family,
-          explanations[family],
-        ) else "-"
+        column => family_cell(traded, group, column, family, explanations[family]) else "-"
       )
       rows.push(labels + [family_name(family)] + cells)
     }
@@ -88,15 +80,7 @@ pub fn series_csv(history: History, families: Families, traded: Trade) -> Text {
   for group in breakdown.groups(history.catalog, families, traded) {
     for family in group.listed {
       cells = group.columns.map(
-        column => family_cell(
-          history.catalog,
-          families,
-          traded,
-          group,
-          column,
-          family,
-          explanations[family],
-        ) else ""
+        column => family_cell(traded, group, column, family, explanations[family]) else ""
       )
       writer.write_row(group.cells + [family_name(family)] + cells + descriptions[family])
     }
@@ -116,11 +100,9 @@ fn headings(families: Families, traded: Trade) -> List<Text> {
   names
 }
 
-// A 0 would say that nothing was traded, so this is none if the group has no figures that year, or
-// the family had neither a code that year nor a late figure.
+// A 0 would say that nothing was traded, so a cell with no figure is none if the group has no
+// figures that year, the family had no code that year, or an amount is unknown.
 fn family_cell(
-  catalog: Catalog,
-  families: Families,
   traded: Trade,
   group: Group,
   column: Column,
@@ -131,11 +113,12 @@ fn family_cell(
 
   claim shows(result, column.units_of(family), traded.places)
   claim if column.by_family.has(family) { result is not none }
-  claim if has_unknown_amount(catalog, families, traded, group.cells, column.year, family) {
+  claim if group.unknown.has(Place { year: column.year, family }) {
     column.by_family.has(family) or result is none
   }
 
   if column.by_family.get(family) is some(units) { return value_text(units, traded.places) }
+  if group.unknown.has(Place { year: column.year, family }) { return none }
   is_in_force = explanation.members.any(code => code.years.has(column.year))
   if not (column.has_figures() and is_in_force) { return none }
   value_text(Integer.from_int(0), traded.places)

@@ -3,7 +3,7 @@ import big { Integer }
 import csv
 import ./matcher { Matcher, NearMiss }
 import ./mistake { Mistake }
-import ./query { BadQuery, ConditionId, Query, column_name, is_cut, is_kept, trimmed }
+import ./query { BadQuery, ConditionId, Query, column_name, is_cut, is_kept, is_unknown, trimmed }
 import ./tables { Number }
 import ./years { Span, Year }
 
@@ -13,17 +13,18 @@ part proofs/trade
 // `group` has the row's cells in the `--by` columns.
 pub data Figure { line: Int, year: Year, number: Number, units: Integer, group: List<Text> }
 
-// A row's year and code. The code needn't be a number, if the row is left out.
-pub data Coded { year: Year, code: Text }
+// A row that isn't kept, so its code needn't be a number.
+pub data LeftOut { year: Year, code: Text, group: List<Text> }
 
 pub type Trade {
   pub readonly query: Query,
   pub readonly figures: List<Figure>,
   pub readonly years: Span,
-  pub readonly places: Size,          // the most decimal places that any figure was written with
+  pub readonly places: Size,  // the most decimal places that any figure was written with
   pub readonly near_miss: NearMiss?,  // the file's first
   // what only the conditions on `code` leave out, in the file's order
-  pub readonly cut: List<Coded>,
+  pub readonly cut: List<LeftOut>,  // the rows that only the conditions on `code` leave out
+  pub readonly unknown: List<LeftOut>,  // those that are left out only for an empty amount
   pub readonly rows: ProofOnly<List<Row>>,  // as the CSV reader gave them
   kept: ProofOnly<List<Row>>,
 }
@@ -35,7 +36,9 @@ pub type Trade {
   claim every figure in @figures { figure.group.size == @query.by.size }
   // The years run from the earliest row's to the latest's, whether those are kept or not.
   claim are_years_of(@rows, @years)
-  claim are_cut_from(@rows, @query, @cut)
+  claim are_just(@cut, @rows, row => is_cut(@query.conditions, row.matched))
+  claim are_just(@unknown, @rows, row => is_unknown(@query, row.matched))
+  claim every row in @unknown { row.group.size == @query.by.size }
 
 // The figures of one group. With no `--by` and no cells, that's all of them.
 pub spec fn Trade.figures_in(self, cells: [Text]) -> [Figure] {
@@ -51,21 +54,20 @@ spec fn are_years_of(rows: [Row], span: Span) -> Bool {
     and any row in rows { value_of_digits(row.year, 10) == span.last }
 }
 
-spec fn are_cut_from(rows: [Row], query: Query, cut: List<Coded>) -> Bool {
-  (every coded in cut {
-    any row in rows {
-      is_cut(query.conditions, row.matched) and row.is_coded(coded)
-    }
+// Whether a list has all the rows of some kind, and no others.
+spec fn are_just(listed: [LeftOut], rows: [Row], is_of_kind: fn(Row) -> Bool) -> Bool {
+  (every each in listed {
+    any row in rows { is_of_kind(row) and each.is_from(row) }
   })
     and every row in rows {
-      if is_cut(query.conditions, row.matched) {
-        any coded in cut { row.is_coded(coded) }
+      if is_of_kind(row) {
+        any each in listed { each.is_from(row) }
       }
     }
 }
 
-spec fn Row.is_coded(self, coded: Coded) -> Bool {
-  value_of_digits(@year, 10) == coded.year and @code == coded.code
+spec fn LeftOut.is_from(self, row: Row) -> Bool {
+  @year == value_of_digits(row.year, 10) and @code == row.code and @group == row.group
 }
 
 spec fn is_read_from(figure: Figure, places: Int, row: Row) -> Bool {
@@ -95,7 +97,8 @@ spec fn places_of(written: [u8]) -> Int {
 const no_figures = Mistake { line: 1, message: "there are no figures" }
 
 pub fn parse(text: Str, query: Query = Query {}) -> Trade {
-  var figures = List<Figure>(), written_places = List<Size>(), cut = List<Coded>()
+  var figures = List<Figure>(), written_places = List<Size>()
+  var cut = List<LeftOut>(), unknown = List<LeftOut>()
   var span: Span? = none, has_match = List.filled(query.conditions.size, false)
   var rows: ProofOnly<List<Row>> = proof_only([]), kept: ProofOnly<List<Row>> = proof_only([])
   near_miss = each_row(text, query, (line, row) => {
@@ -104,14 +107,16 @@ pub fn parse(text: Str, query: Query = Query {}) -> Trade {
     invariant figures.size == kept.size and written_places.size == kept.size
     invariant every at, figure in figures { is_read_from(figure, written_places[at], kept[at]) }
     invariant if span is some(so_far) { are_years_of(rows, so_far) } else { rows.is_empty() }
-    invariant are_cut_from(rows, query, cut)
+    invariant are_just(cut, rows, each => is_cut(query.conditions, each.matched))
+    invariant are_just(unknown, rows, each => is_unknown(query, each.matched))
 
     note_row(edit rows, row)
     year = years.parse(row.year) else fail Mistake { line, message: "`{row.year}` isn't a year" }
     span = span?.including(year) else Span { first: year, last: year }
     for id in row.matched { has_match[id] = true }
     if not query.keeps(row.matched) {
-      if query.cuts(row.matched) { cut.push(Coded { year, code: row.code }) }
+      if query.cuts(row.matched) { cut.push(row.left_out(year)) }
+      if query.lacks_amount(row.matched) { unknown.push(row.left_out(year)) }
       return
     }
 
@@ -143,7 +148,7 @@ pub fn parse(text: Str, query: Query = Query {}) -> Trade {
     )
   }
 
-  Trade { query, figures, years: all_years, places, near_miss, cut, rows, kept }
+  Trade { query, figures, years: all_years, places, near_miss, cut, unknown, rows, kept }
 }
 
 // `parse` leaves this to its caller, since mistakes in the years and the codes are reported first.
@@ -154,6 +159,8 @@ pub fn Trade.check_spellings(self) {
     message: "line {miss.line} has `{miss.cell}`, which is like `{condition}` but doesn't match it: name each spelling in a --where or a --without",
   }
 }
+
+fn Row.left_out(self, year: Year) -> LeftOut { LeftOut { year, code: @code, group: @group } }
 
 fn note_row(edit rows: ProofOnly<List<Row>>, row: Row) { rows = proof_only(rows + [row]) }
 
