@@ -887,3 +887,29 @@ test "an unknown amount that's late blanks its family's cell, but isn't counted"
     expect ran.stdout.contains("\nF2,5,{cell},4407(") and ran.stderr == ""
   })
 }
+
+fn refused_rows(messages: [Text]) -> CommandResult {
+  lines = messages.map(message => "code-families: extract:{message}\n")
+  CommandResult { exit_code: 1, stderr: lines.join("") }
+}
+
+test "each unknown code is reported once, in the file's order" with scenarios {
+  extract = """
+    year,flow,code,value
+    2021,b,7777,1
+    2020,a,4407,100
+    2020,a,5555,2
+    2021,b,5555,3
+    2022,c,6666,4
+    """
+  with_tool(() => {
+    options = each("", "--by flow")
+    expect run_split(extract, options) == refused_rows([
+      "2: the tables have no code 7777 in 2021",
+      "4: the tables have no code 5555 in 2020",
+      "6: the tables have no code 6666 in 2022",
+    ])
+    expect run_split("{extract}\n2022,c,0901,n/a", options)
+      == refused_rows(["7: `n/a` isn't a value, such as 1200 or -3.50"])
+  })
+}
