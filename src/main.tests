@@ -913,3 +913,43 @@ test "each unknown code is reported once, in the file's order" with scenarios {
       == refused_rows(["7: `n/a` isn't a value, such as 1200 or -3.50"])
   })
 }
+
+// The years in which closing_tables has each number in force.
+table years_in_force(number: Str) -> Span? {
+  "0901"           => Span { first: 2020, last: 2022 }
+  "4407" or "9101" => Span { first: 2020, last: 2020 }
+  "4408"           => Span { first: 2021, last: 2022 }
+  else             => none
+}
+
+test "one run reports each refused code, at its first refused row" (seed: u64) with scenarios {
+  var rng = random.new(seed)
+  (first, allows_late) = (2020 + rng.below(2), rng.below(2) == 0)
+  var extract = "year,code,value,flow\n2022,0901,1,out\n2022,0901,1,0"
+  var numbers = Set<Text>(), messages = List<Text>()
+  for line in 4..4 + rng.below(20) {
+    (year, flow) = (2019 + rng.below(5), ["0", "1", "2", "out"][rng.below(4)])
+    number = ["0901", "901", "4407", "4408", "9101", "7777"][rng.below(6)]
+    extract.add("\n{year},{number},1,{flow}")
+    in_force = years_in_force(number)
+    is_late = allows_late and in_force?.last == year - 1
+    if flow == "out" or not (first <= year <= 2022) or in_force?.has(year) == true { continue }
+    if (is_late and year > first) or not numbers.add(number) { continue }
+    advice = ", and the one that closed has no family in 2021-2022: set --from 2020"
+    messages.push(
+      "{line}: the tables have no code {number} in {year}{if is_late { advice } else { "" }}"
+    )
+  }
+
+  options = "--without flow=out --from {first} --to 2022 {if allows_late { "--late" } else { "" }}"
+  with_tool(() => {
+    write_file("closing", closing_tables)
+    write_file("extract", extract)
+    ran = run_command("series closing extract {options} {each("", "--by flow --csv")}")
+    if messages.is_empty() {
+      expect ran.exit_code == 0
+    } else {
+      expect ran == refused_rows(messages)
+    }
+  })
+}
