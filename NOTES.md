@@ -50,6 +50,8 @@
   group, changes no total and isn't counted as late.
 - A kept figure in a chosen year is refused if its code wasn't in force, unless it's late. Those in
   other years only have to be well formed. Values may be negative.
+- Each such code gets one line on standard error, at its first refused row and in the order of the
+  file's lines, however many years it's refused in. A malformed row is reported alone.
 - With `--late`, a kept figure in a chosen year is late if that year's table closes its number and
   doesn't open it again. It's counted in its own year and group, in the family of the code that
   closed, and is otherwise an ordinary figure. If the table opens the number again, the figure is the

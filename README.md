@@ -42,7 +42,7 @@ The last one prints this. Each code has the years in which it was in force, and 
 `families` covers the tables' years and `series` the figures' years, unless you give `--from` or
 `--to`. The exit code is 1 for a mistake on a line of a file, and 3 if the readers disagree. It's 2
 for wrong options, conditions or years, a file that can't be read as UTF-8, or output that can't be
-written.
+written. Each code that the tables lack gets a line of its own, so one run finds them all.
 
 ## Change tables
 One UTF-8 file has a table for every year, in order, as in `example/tables.txt`. The first table

@@ -1,9 +1,9 @@
 // Breaks a series down into groups, by the cells in the `--by` columns.
 import ./catalog { Catalog }
 import ./families { Families, FamilyId, family_name }
-import ./mistake { Mistake }
+import ./mistake { Mistakes }
 import ./query { BadQuery, is_cut, is_unknown }
-import ./series { Column, belongs_to, has_unknown_code, is_refused, is_series_of, share }
+import ./series { Column, NoFamily, belongs_to, has_unknown_code, is_refused, is_series_of, share }
 import ./trade { Figure, Trade }
 
 part proofs/breakdown
@@ -32,16 +32,23 @@ pub fn groups(catalog: Catalog, families: Families, traded: Trade) -> List<Group
   }
 
   claim if succeeds { add_up(result, catalog, families, traded) }
-  claim (fails Mistake)
+  claim (fails Mistakes)
     == has_unknown_code(catalog, families, traded.figures, traded.query.allows_late)
-  claim if not (fails Mistake) {
+  claim if not (fails Mistakes) {
     fails == (traded.near_miss is not none or has_partial_family(catalog, families, traded))
   }
 
-  all = if traded.query.by.is_empty() {
-    [whole(catalog, families, traded)]
-  } else {
-    by_cells(catalog, families, traded)
+  all = {
+    if traded.query.by.is_empty() {
+      [whole(catalog, families, traded)]
+    } else {
+      by_cells(catalog, families, traded)
+    }
+  } catch NoFamily(_) {
+    // Only a run that's refused pays for a second look at the figures.
+    fail Mistakes {
+      all: series.unknown_codes(catalog, families, traded.figures, traded.query.allows_late),
+    }
   }
 
   traded.check_spellings()

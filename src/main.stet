@@ -4,7 +4,7 @@ import system { unquoted_line }
 import ./comparison { Disagreement }
 import ./families { Families }
 import ./history { History }
-import ./mistake { Mistake }
+import ./mistake { Mistake, Mistakes }
 import ./query { BadQuery, Query }
 import ./report
 import ./series
@@ -48,16 +48,20 @@ SeriesOptions is cli.Cli {
 
 type Output { text: Text, late_count: Size = 0 }
 
-type BadFile { name: Text, mistake: Mistake }
+type BadFile { name: Text, mistakes: List<Mistake> }
 type BadYears { message: Text }
 
 // Passes a file's text to `read`, and adds the file's name to any Mistake.
 fn with_file<T: Owned>(
   file: cli.File,
-  read: fn(Str) -> T fails Mistake | Disagreement | BadYears | BadQuery,
+  read: fn(Str) -> T fails Mistake | Mistakes | Disagreement | BadYears | BadQuery,
 ) -> T {
-  read(io.read_text(file.path())) catch Mistake(mistake) {
-    fail BadFile { name: file.text(), mistake }
+  read(io.read_text(file.path())) catch e {
+    match e {
+      Mistake(mistake) => fail BadFile { name: file.text(), mistakes: [mistake] }
+      Mistakes(mistakes) => fail BadFile { name: file.text(), mistakes: mistakes.all }
+      else => fail e
+    }
   }
 }
 
@@ -149,7 +153,10 @@ fn main() -> u8 {
   command = cli.read<Command>("code-families") catch e { return cli.report(e) }
   print(output_of(command)) catch e {
     return match e {
-      BadFile(bad) => stop(1, "{bad.name}:{bad.mistake.line}: {bad.mistake.message}")
+      BadFile(bad) => {
+        for mistake in bad.mistakes { complain("{bad.name}:{mistake.line}: {mistake.message}") }
+        1
+      }
       BadYears(bad) => stop(2, bad.message)
       BadQuery(bad) => stop(2, bad.message)
       io.Error(error) => stop(2, "{error.unquoted()}")
@@ -163,4 +170,9 @@ fn main() -> u8 {
   0
 }
 
-fn stop(code: u8, message: Str) -> u8 { io.report(code, "code-families: {unquoted_line(message)}") }
+fn complain(message: Str) { Log.line("code-families: {unquoted_line(message)}") }
+
+fn stop(code: u8, message: Str) -> u8 {
+  complain(message)
+  code
+}

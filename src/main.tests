@@ -489,8 +489,10 @@ test "--late counts a figure in its own year, in the family of the closed code" 
         """,
     )
     expect run_command("families closing") == printed(closing_families)
-    expect run_command("series closing extract")
-      == stopped(1, "extract:7: the tables have no code 4407 in 2021")
+    expect run_command("series closing extract") == refused_rows([
+      "7: the tables have no code 4407 in 2021",
+      "9: the tables have no code 8521 in 2021",
+    ])
   })
 }
 

@@ -1,6 +1,6 @@
 import decimal
 import random
-import ./mistake { Mistake }
+import ./mistake { Mistakes }
 import ./old_reader { FullLink, OldReader }
 import ./query { BadQuery, Query }
 import ./samples
@@ -280,8 +280,8 @@ fn check_extract(seed: u64, tables: Str, all_sales: [Sale], span: Span, allows_l
   late =
     kept.filter(row => span.has(row.sale.year) and not was_in_force(row.sale.code, row.sale.year))
   if late.any(row => not allows_late or row.sale.year == span.first) {
-    expect series_csv(read, grouped, traded) fails Mistake { .. }
-    expect series_table(read, grouped, traded) fails Mistake { .. }
+    expect series_csv(read, grouped, traded) fails Mistakes { .. }
+    expect series_table(read, grouped, traded) fails Mistakes { .. }
     return
   }
 

@@ -16,6 +16,9 @@ pub spec fn Column.units_of(self, family: FamilyId) -> Int {
   if @by_family.get(family) is some(units) { units.value() } else { 0 }
 }
 
+// A figure in a chosen year has no family. `unknown_codes` says which, and why.
+pub data NoFamily {}
+
 // Returns a column for each of the families' years.
 pub fn columns(
   catalog: Catalog,
@@ -154,7 +157,7 @@ fn column_for(
 
     if figure.year != year { continue }
     home = family_of(catalog, families, allows_late, figure.year, figure.number)
-      else fail refusal(catalog, families, figure, allows_late)
+      else fail NoFamily {}
     edit units = by_family.get_or_insert(home, zero)
     units = units.add(figure.units)
     total = total.add(figure.units)
@@ -180,6 +183,31 @@ pub fn family_of(
   if not families.years.has(year) { return none }
   if catalog.find(number, year) is some(id) { return families.of_code[id] }
   if allows_late { families.of_code[try catalog.find_closed(number, year)] } else { none }
+}
+
+// Returns a mistake for each number that's refused, at its first refused figure and in their order.
+pub fn unknown_codes(
+  catalog: Catalog,
+  families: Families,
+  figures: [Figure],
+  allows_late: Bool,
+) -> List<Mistake> {
+  proved require families.codes == catalog.codes
+
+  claim result.is_empty() == not has_unknown_code(catalog, families, figures, allows_late)
+
+  var mistakes = List<Mistake>(), reported = Set<Text>()
+  for figure in figures {
+    invariant mistakes.size == reported.size
+
+    if not families.years.has(figure.year) { continue }
+    home = family_of(catalog, families, allows_late, figure.year, figure.number)
+    if home is none and reported.add(figure.number) {
+      mistakes.push(refusal(catalog, families, figure, allows_late))
+    }
+  }
+
+  mistakes
 }
 
 // Says why a figure in a chosen year has no family.

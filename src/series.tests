@@ -1,4 +1,5 @@
 import ./history
+import ./mistake { Mistakes }
 import ./years { Span }
 
 // 1 splits into 2 and 3 in 2021, and its number is reused in 2022.
@@ -9,7 +10,11 @@ fn series_of(rows: Str, years: Span = Span { first: 2020, last: 2022 }) -> List<
   read = history.read(split_and_reuse)
   grouped = Families.new(read.catalog.codes, read.links(), years)
   figures = trade.parse("year,code,value {rows}".replace(" ", "\n")).figures
-  columns(read.catalog, grouped, figures, allows_late: false).map(column => {
+  all = columns(read.catalog, grouped, figures, allows_late: false) catch NoFamily(_) {
+    fail Mistakes { all: unknown_codes(read.catalog, grouped, figures, allows_late: false) }
+  }
+
+  all.map(column => {
     amounts = List.filled_by(grouped.count, id => column.by_family.get(id) else Integer.from_int(0))
     "{amounts} = {column.total}"
   })
@@ -27,9 +32,8 @@ test "rows for the same code add up, past 64 bits and below zero" {
 }
 
 test "a figure for a code that's not in force is refused, if its year is chosen" {
-  expect series_of("2020,1,5 2021,1,5") fails Mistake {
-    line: 3,
-    message: "the tables have no code 1 in 2021",
+  expect series_of("2020,1,5 2021,1,5") fails Mistakes {
+    all: [Mistake { line: 3, message: "the tables have no code 1 in 2021" }],
   }
 
   expect series_of("2020,1,5 2021,1,5", Span { first: 2020, last: 2020 }) == ["[5] = 5"]
