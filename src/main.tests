@@ -955,3 +955,16 @@ test "one run reports each refused code, at its first refused row" (seed: u64) w
     }
   })
 }
+
+fn repeated(name: Str) -> CommandResult {
+  stopped(2, "with --csv, --by can't name `{name}`, since two columns would have that heading")
+}
+
+test "--by can't give the CSV two columns named `family`, but the table may" with scenarios {
+  extract = "year,Family,code,value\n2020,softwood,4407,100"
+  with_tool(() => {
+    expect run_split(extract, "--by family --csv") == repeated("family")
+    expect run_split(extract, "--by family").stdout
+      .starts_with("family    family  2020\nsoftwood  F2       100\n")
+  })
+}
