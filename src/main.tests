@@ -1,4 +1,5 @@
 // These tests run the real main, and the real Python reader, on a simulated machine.
+import csv
 import random
 import server/scenarios { CommandResult, run_command, write_file }
 import ./old_reader { OldReader, Reading }
@@ -966,5 +967,22 @@ test "--by can't give the CSV two columns named `family`, but the table may" wit
     expect run_split(extract, "--by family --csv") == repeated("family")
     expect run_split(extract, "--by family").stdout
       .starts_with("family    family  2020\nsoftwood  F2       100\n")
+  })
+}
+
+test "the CSV's headings all differ, and --by is refused only if they wouldn't" with scenarios {
+  span = each("--to 2021", "--from 2021 --to 2022")
+  with_tool(() => {
+    // These come from the program, so a heading that's added later is tried too.
+    own = csv.rows(run_split(subtotals, "--csv {span}").stdout, ',')[0]
+    for name in Set.of(own + ["2020", "2022", "02021", "total", "families"]) {
+      extract = "year,code,value,flow,{name}\n2020,0901,1,a,b\n2021,0901,2,a,b"
+      ran = run_split(extract, "--by flow --by ' {name.upper_ascii()}' --csv {span}")
+      if own.has(name) {
+        expect ran == repeated(name)
+      } else {
+        expect csv.rows(ran.stdout, ',')[0] == ["flow", copy name] + own
+      }
+    }
   })
 }
