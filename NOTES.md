@@ -82,6 +82,8 @@
 - A run exits with 2 if a row would be kept but for the conditions on `code`, and its family has a
   kept figure in the chosen years, in any group. The message names the first such row's code and
   family. A second spelling comes first.
+- With `--csv`, a `--by` that names `family`, `codes`, `changes` or a chosen year exits with 2, since
+  two columns would have that heading. Every other refusal comes first. The table allows these names.
 - Conditions that keep rows only outside the chosen years give blank series, or no groups.
 - Groups are sorted by each `--by` column in turn, by Unicode code point. The families and their
   numbers are those of the same run without `--by`.

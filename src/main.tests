@@ -986,3 +986,12 @@ test "the CSV's headings all differ, and --by is refused only if they wouldn't" 
     }
   })
 }
+
+test "a mistake in the file is reported before a repeated heading" with scenarios {
+  with_tool(() => {
+    expect run_split(subtotals, "--by codes --csv")
+      == refused_rows(["1: no column is named `codes`"])
+    expect run_split("year,code,value,codes\n2020,7777,1,a", "--by codes --csv")
+      == refused_rows(["2: the tables have no code 7777 in 2020"])
+  })
+}

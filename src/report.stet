@@ -7,6 +7,7 @@ import ./catalog { Catalog, CodeId }
 import ./causes { Cause, Explanation }
 import ./families { Families, FamilyId, family_name }
 import ./history { History }
+import ./query { BadQuery }
 import ./series { Column, adds_up }
 import ./trade { Trade, is_worth, value_text }
 
@@ -75,9 +76,10 @@ pub fn series_csv(history: History, families: Families, traded: Trade) -> Text {
 
   explanations = causes.explain(history, families)
   descriptions = explanations.map(explanation => codes_and_changes(history.catalog, explanation))
+  groups = breakdown.groups(history.catalog, families, traded)  // Its refusals come first.
   var writer = csv.Writer.for_programs(',', line_ending: :lf)
-  writer.write_row(headings(families, traded) + ["codes", "changes"])
-  for group in breakdown.groups(history.catalog, families, traded) {
+  writer.write_row(csv_headings(families, traded))
+  for group in groups {
     for family in group.listed {
       cells = group.columns.map(
         column => family_cell(traded, group, column, family, explanations[family]) else ""
@@ -97,6 +99,20 @@ fn codes_and_changes(catalog: Catalog, explanation: Explanation) -> List<Text> {
 fn headings(families: Families, traded: Trade) -> List<Text> {
   var names = traded.query.by + ["family"]
   for year in families.years.first..=families.years.last { names.push("{year}") }
+  names
+}
+
+// A program that reads by heading would lose one of two columns with the same name.
+fn csv_headings(families: Families, traded: Trade) -> List<Text> {
+  names = headings(families, traded) + ["codes", "changes"]
+  for at, name in traded.query.by {
+    if names[at + 1..].has(name) {
+      fail BadQuery {
+        message: "with --csv, --by can't name `{name}`, since two columns would have that heading",
+      }
+    }
+  }
+
   names
 }
 
