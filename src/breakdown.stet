@@ -19,7 +19,8 @@ pub data Group {
 pub data Place { year: Int, family: FamilyId }
 
 // Returns the groups to print, in order. With no `--by` there's just one, which has no cells and
-// lists every family.
+// lists every family. Unknown codes are refused first, then a second spelling, then part of a
+// family.
 pub fn groups(catalog: Catalog, families: Families, traded: Trade) -> List<Group> {
   proved require families.codes == catalog.codes
 

@@ -79,12 +79,12 @@ pub fn series_csv(history: History, families: Families, traded: Trade) -> Text {
   groups = breakdown.groups(history.catalog, families, traded)  // Its refusals come first.
   var writer = csv.Writer.for_programs(',', line_ending: :lf)
   writer.write_row(csv_headings(families, traded))
-  for group in groups {
+  for group in take groups {
     for family in group.listed {
       cells = group.columns.map(
         column => family_cell(traded, group, column, family, explanations[family]) else ""
       )
-      writer.write_row(group.cells + [family_name(family)] + cells + descriptions[family])
+      writer.write_row((copy group.cells) + [family_name(family)] + cells + descriptions[family])
     }
   }
 

@@ -22,7 +22,6 @@ pub type Trade {
   pub readonly years: Span,
   pub readonly places: Size,  // the most decimal places that any figure was written with
   pub readonly near_miss: NearMiss?,  // the file's first
-  // what only the conditions on `code` leave out, in the file's order
   pub readonly cut: List<LeftOut>,  // the rows that only the conditions on `code` leave out
   pub readonly unknown: List<LeftOut>,  // those that are left out only for an empty amount
   pub readonly rows: ProofOnly<List<Row>>,  // as the CSV reader gave them
@@ -36,6 +35,7 @@ pub type Trade {
   claim every figure in @figures { figure.group.size == @query.by.size }
   // The years run from the earliest row's to the latest's, whether those are kept or not.
   claim are_years_of(@rows, @years)
+  // Each row of these two kinds is noted, and no other is.
   claim are_just(@cut, @rows, row => is_cut(@query.conditions, row.matched))
   claim are_just(@unknown, @rows, row => is_unknown(@query, row.matched))
   claim every row in @unknown { row.group.size == @query.by.size }
