@@ -75,7 +75,6 @@
 - A second spelling in any row, kept or not and in any year, exits with 2. The message quotes the
   first, by line and then from the left, and gives its line. Mistakes in the files and the years, and
   the refusals above, come first.
-- Case goes by Unicode's default rules. So `ß` is like `SS`, but the Turkish `İ` isn't like `i`.
 - A row that's left out belongs to the family that would count it if it were kept, going only by its
   year, its code and `--late`. So `TOTAL` rows, rows outside the chosen years and rows that would be
   refused for their codes belong to none.

@@ -87,11 +87,13 @@ A condition that matches no row is refused as a slip. So is a second spelling: a
 text of a condition on its column, but equals none. Texts are alike if they differ only in case, in
 the white space around them (no-break spaces too), or in whether accents are separate characters. To
 go on, name each spelling, as in `--without partner=World --without partner=WORLD`. Other variants,
-such as `Wld`, go unnoticed.
+such as `Wld`, go unnoticed. So does `TÜRKİYE` beside `Türkiye`, since Unicode's default rules for case
+don't pair `İ` with `i`.
 
 Conditions on `code` have to keep all of a family's trade in the chosen years, or none of it. So on
 the example, `--where code=440710 --where code=440711` is refused, since it leaves 440719 out of F2.
-NOTES.md has the other refusals.
+With `--csv`, `--by` can't name a column that the CSV has anyway, such as `family`. NOTES.md has the
+other refusals.
 
 An empty amount is refused, unless it's left out, as by `--value kg --without kg=`. The amount is then
 unknown, so its cell is blank and not 0. A cell with both known and unknown amounts shows just the
@@ -134,6 +136,11 @@ out. A *figure* is a kept row of the CSV. Proved:
   row's cells. The rules for totals hold in each group. For each family and year, the groups add up
   exactly to what's given without `--by`. The groups are sorted, and each lists just the families
   that it has a figure for in the chosen years, once each.
+- **Whole families.** No series is made if a family has both a figure in the chosen years and a row
+  that only the conditions on `code` leave out. No other run is refused for this.
+- **Unknown amounts.** A row's amount is unknown exactly if only a `--without` with empty text on the
+  summed column leaves it out. If such a row has a family, that family's cell for the row's year and
+  group is blank, unless it has a figure.
 
 Checked on every run: the two readers find the same codes, with the same years, and the same links.
 It's proved that both read the same text, that no result is printed unless they agree, and that the
@@ -144,13 +151,16 @@ Only tested:
 - Parsing the tables' lines, and splitting the CSV into rows and cells.
 - Finding the columns, trimming their cells, comparing a cell with a condition's text, and that no
   row is skipped before the conditions are applied to it.
+- Finding a second spelling.
 - Which files and conditions are refused, apart from the cases above, and that all others are accepted.
+- Which rows and codes a refusal names, and that each unknown code is named once, in the file's order.
+- That the CSV's headings all differ.
 - Reading the options and the files that they name, handing them to the proved code, and choosing
   the years.
 - Calling a change a split, a merger or a renumbering.
 - Printing: that no family, group or change is left out, that each link is listed just once, and that
   each amount is in the right row and column, after its group's cells.
-- Whether a cell with no figure is blank or 0.
+- Whether a cell with no figure and no unknown amount is blank or 0.
 - That `--late` leaves the families as they are, and that its count reaches standard error.
 - All of the Python.
 

@@ -83,4 +83,4 @@ still stand. The examples use example/tables.txt.
     took 7 s, and with one of 1,074 (the smallest float, written out) 36 s and 1.1 GB.
 
 ## The owner's decision on these gaps
-Gaps 8, 9, 10 and 12, and the repeated heading in 7, are faults to mend. The others stay as built.
+Gaps 8, 9, 10 and 12, and the repeated heading in 7, were faults, and are mended. The others stay as built.
