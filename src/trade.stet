@@ -106,6 +106,7 @@ pub fn parse(text: Str, query: Query = Query {}) -> Trade {
     invariant kept == rows.filter(each => is_kept(query.conditions, each.matched))
     invariant figures.size == kept.size and written_places.size == kept.size
     invariant every at, figure in figures { is_read_from(figure, written_places[at], kept[at]) }
+    invariant every at, own in written_places { own == places_of(kept[at].value) }
     invariant if span is some(so_far) { are_years_of(rows, so_far) } else { rows.is_empty() }
     invariant are_just(cut, rows, each => is_cut(query.conditions, each.matched))
     invariant are_just(unknown, rows, each => is_unknown(query, each.matched))
