@@ -97,7 +97,8 @@ other refusals.
 
 An empty amount is refused, unless it's left out, as by `--value kg --without kg=`. The amount is then
 unknown, so its cell is blank and not 0. A cell with both known and unknown amounts shows just the
-known sum, and so does a total.
+known sum, and so does a total. A row that both `--without kg=` and a condition on `code` leave out is
+like any other row that's left out, so its cell can read 0.
 
 With `--late`, a 2022 row under 851712, which ended with 2021, goes to F6 above. A line on standard
 error then says how many rows were late. A row that's two years late is still refused. So is a late
