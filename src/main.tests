@@ -995,3 +995,128 @@ test "a mistake in the file is reported before a repeated heading" with scenario
       == refused_rows(["2: the tables have no code 7777 in 2020"])
   })
 }
+
+test "compare and links expand wildcards, exceptions and `other`" with scenarios {
+  patterns = """
+    year 2020
+    open 0901 8511 8512 8513 8521
+    year 2021
+    close 8511 8512 8513 8521
+    open 8514 8515 8599
+    851* except 8513 -> 8514
+    851other -> 8515
+    other -> other
+    """
+  with_tool(() => {
+    write_file("patterns", patterns)
+    expect run_command("compare patterns")
+      == printed("Both readers agree on 8 codes and 4 links, for 2020-2021.")
+    expect run_command("links patterns") == printed("""
+      2021, line 6: 8511(2020) -> 8514(2021)
+      2021, line 6: 8512(2020) -> 8514(2021)
+      2021, line 7: 8513(2020) -> 8515(2021)
+      2021, line 8: 8521(2020) -> 8599(2021)
+      """)
+  })
+}
+
+test "the first chosen year's table joins nothing, and a reused number is apart" with scenarios {
+  reuse = """
+    year 2020
+    open 0901 4407 8517 8521
+    year 2021
+    close 4407
+    open 4408 4409
+    4407 -> 4408 4409
+    year 2022
+    close 8521
+    open 8521
+    8521 -> 8517
+    """
+  with_tool(() => {
+    write_file("reuse", reuse)
+    expect run_command("families reuse --from 2021") == printed("""
+      5 families for 2021-2022
+      F1: 0901(2020-2022)
+      F2: 4408(2021-2022)
+      F3: 4409(2021-2022)
+      F4: 8517(2020-2022) 8521(2020-2021)
+        2022 merger, line 10: 8521 -> 8517
+      F5: 8521(2022)
+      """)
+  })
+}
+
+const wood_tables = """
+  year 2020
+  open 0901 4407
+  year 2021
+  close 4407
+  open 4408 4409
+  4407 -> 4408 4409
+  year 2022
+  """
+
+fn run_wood(figures: Str, options: Str) -> CommandResult {
+  write_file("wood", wood_tables)
+  write_file("extract", figures)
+  run_command("series wood extract {options}")
+}
+
+test "amounts are exact past 64 bits and below zero" with scenarios {
+  extract = """
+    year,code,value
+    2020,4407,18446744073709551615
+    2020,4407,1.5
+    2022,4408,-2.25
+    2022,4409,2
+    """
+  with_tool(() => {
+    expect run_wood(extract, "--csv") == printed("""
+      family,2020,2021,2022,codes,changes
+      F1,0.00,,0.00,0901(2020-2022),
+      F2,18446744073709551616.50,,-0.25,{split_cells}
+      """)
+  })
+}
+
+test "a late figure in the first year is refused, even if its new codes have figures"
+    with scenarios {
+  with_tool(() => {
+    expect run_wood("year,code,value\n2021,4408,60\n2021,4407,2\n2022,4408,70", "--late")
+      == stopped(
+        1,
+        "extract:3: the tables have no code 4407 in 2021, and the one that closed has no family in 2021-2022: set --from 2020",
+      )
+  })
+}
+
+test "a second spelling comes before part of a family, and that before a repeated heading"
+    with scenarios {
+  extract = """
+    year,family,code,value
+    2020,wood,4407,100
+    2020,All,4407,100
+    2021,wood,4408,60
+    2021,wood,4409,45
+    2021,ALL,4408,60
+    """
+  options = "--without family=All --without code=4409 --by family --csv"
+  with_tool(() => {
+    expect run_wood(extract, options) == misspelled(6, "ALL", "family=All")
+    expect run_wood(extract, "{options} --without family=ALL")
+      == part_of("F2", "2020-2021", "4409 in 2021")
+  })
+}
+
+test "an empty amount isn't unknown if a condition on `code` leaves out its row too"
+    with scenarios {
+  extract = "year,code,kg\n2020,4407,70\n2020,0901,\n2021,0901,9\n2021,4409,"
+  with_tool(() => {
+    expect run_wood(extract, "--value kg --without kg= --without code=4409 --csv") == printed("""
+      family,2020,2021,codes,changes
+      F1,,9,0901(2020-2022),
+      F2,70,0,{split_cells}
+      """)
+  })
+}
