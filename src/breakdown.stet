@@ -1,9 +1,8 @@
 // Breaks a series down into groups, by the cells in the `--by` columns.
 import ./catalog { Catalog }
-import ./families { Families, FamilyId, family_name }
-import ./mistake { Mistakes }
-import ./query { BadQuery, is_cut, is_unknown }
-import ./series { Column, NoFamily, belongs_to, has_unknown_code, is_refused, is_series_of, share }
+import ./families { Families, FamilyId }
+import ./query { is_unknown }
+import ./series { Column, belongs_to, has_unknown_code, is_refused, is_series_of, share }
 import ./trade { Figure, Trade }
 
 part proofs/breakdown
@@ -18,58 +17,53 @@ pub data Group {
 // A cell of a group's series.
 pub data Place { year: Int, family: FamilyId }
 
-// Returns the groups to print, in order. With no `--by` there's just one, which has no cells and
-// lists every family. Unknown codes are refused first, then a second spelling, then part of a
-// family.
-pub fn groups(catalog: Catalog, families: Families, traded: Trade) -> List<Group> {
+// All that a series is printed from.
+pub data Breakdown { families: Families, traded: Trade, groups: List<Group> }
+
+// Returns the groups to print, in order, or none if a figure in a chosen year has no family. With
+// no `--by` there's just one group, which has no cells and lists every family.
+pub fn groups(catalog: Catalog, families: Families, traded: Trade) -> List<Group>? {
   proved require families.codes == catalog.codes
 
-  claim if succeeds {
-    every group in result { is_right(group, catalog, families, traded) }
-  }
-
-  claim if succeeds {
-    are_in_order(result) and has_every_figure(result, families, traded.figures)
-  }
-
-  claim if succeeds { add_up(result, catalog, families, traded) }
-  claim (fails Mistakes)
+  claim if result is some(all) { are_groups_of(all, catalog, families, traded) }
+  claim (result is none)
     == has_unknown_code(catalog, families, traded.figures, traded.query.allows_late)
-  claim if not (fails Mistakes) {
-    fails == (traded.near_miss is not none or has_partial_family(catalog, families, traded))
+
+  all = if traded.query.by.is_empty() {
+    [try whole(catalog, families, traded)]
+  } else {
+    try by_cells(catalog, families, traded)
   }
 
-  all = {
-    if traded.query.by.is_empty() {
-      [whole(catalog, families, traded)]
-    } else {
-      by_cells(catalog, families, traded)
-    }
-  } catch NoFamily(_) {
-    // Only a run that's refused pays for a second look at the figures.
-    fail Mistakes {
-      all: series.unknown_codes(catalog, families, traded.figures, traded.query.allows_late),
-    }
-  }
-
-  traded.check_spellings()
-  check_families_are_whole(all, catalog, families, traded)
   proof groups_add_up(all, catalog, families, traded)
   all
 }
 
-fn whole(catalog: Catalog, families: Families, traded: Trade) -> Group {
+pub spec fn are_groups_of(
+  all: [Group],
+  catalog: Catalog,
+  families: Families,
+  traded: Trade,
+) -> Bool {
+  (every group in all { is_right(group, catalog, families, traded) })
+    and are_in_order(all)
+    and has_every_figure(all, families, traded.figures)
+    and add_up(all, catalog, families, traded)
+}
+
+fn whole(catalog: Catalog, families: Families, traded: Trade) -> Group? {
   proved require families.codes == catalog.codes and traded.query.by.is_empty()
 
-  claim if succeeds {
-    result.cells.is_empty() and is_right(result, catalog, families, traded)
+  claim if result is some(group) {
+    group.cells.is_empty() and is_right(group, catalog, families, traded)
   }
 
-  claim fails == has_unknown_code(catalog, families, traded.figures, traded.query.allows_late)
+  claim (result is none)
+    == has_unknown_code(catalog, families, traded.figures, traded.query.allows_late)
 
   listed = List.filled_by(families.count, family => FamilyId(family))
   prove traded.figures_in([]) == traded.figures
-  columns = series.columns(catalog, families, traded.figures, traded.query.allows_late)
+  columns = try series.columns(catalog, families, traded.figures, traded.query.allows_late)
   Group {
     cells: [],
     listed,
@@ -78,18 +72,19 @@ fn whole(catalog: Catalog, families: Families, traded: Trade) -> Group {
   }
 }
 
-fn by_cells(catalog: Catalog, families: Families, traded: Trade) -> List<Group> {
+fn by_cells(catalog: Catalog, families: Families, traded: Trade) -> List<Group>? {
   proved require families.codes == catalog.codes and not traded.query.by.is_empty()
 
-  claim if succeeds {
-    every group in result { is_right(group, catalog, families, traded) }
+  claim if result is some(all) {
+    every group in all { is_right(group, catalog, families, traded) }
   }
 
-  claim if succeeds {
-    are_in_order(result) and has_every_figure(result, families, traded.figures)
+  claim if result is some(all) {
+    are_in_order(all) and has_every_figure(all, families, traded.figures)
   }
 
-  claim fails == has_unknown_code(catalog, families, traded.figures, traded.query.allows_late)
+  claim (result is none)
+    == has_unknown_code(catalog, families, traded.figures, traded.query.allows_late)
 
   var all = List<Group>()
   parts = traded.figures.group_by(figure => figure.group)
@@ -113,7 +108,7 @@ fn by_cells(catalog: Catalog, families: Families, traded: Trade) -> List<Group> 
       if figure.group == cells { figures.has(figure) }
     }
 
-    columns = series.columns(catalog, families, figures, traded.query.allows_late)
+    columns = try series.columns(catalog, families, figures, traded.query.allows_late)
     listed = families_with_figures(columns)
     proof figures_have_a_family(columns, catalog, families, figures, traded.query.allows_late)
     if not listed.is_empty() {
@@ -163,48 +158,27 @@ fn unknown_places(
   by_group
 }
 
-fn check_families_are_whole(all: [Group], catalog: Catalog, families: Families, traded: Trade) {
-  proved require families.codes == catalog.codes
-  proved require every group in all { is_right(group, catalog, families, traded) }
-  proved require has_every_figure(all, families, traded.figures)
+// Returns the families that have a figure in any group.
+pub fn traded_families(
+  all: [Group],
+  catalog: Catalog,
+  families: Families,
+  traded: Trade,
+) -> Set<FamilyId> {
+  proved require are_groups_of(all, catalog, families, traded)
 
-  claim fails == has_partial_family(catalog, families, traded)
+  claim every family: FamilyId {
+    result.has(family) == has_figure(catalog, families, traded, family)
+  }
 
-  if traded.cut.is_empty() { return }
-  with_figures = Set.of(all.flat_map(group => families_with_figures(group.columns)))
+  found = Set.of(all.flat_map(group => families_with_figures(group.columns)))
   prove every family: FamilyId {
-    with_figures.has(family) == has_figure(catalog, families, traded, family)
+    found.has(family) == has_figure(catalog, families, traded, family)
   } by {
     columns_have_the_figures(all, catalog, families, traded, family)
   }
 
-  numbers = numbers_in(catalog, families, with_figures)
-  for row in traded.cut {
-    // This only saves looking up the family, which takes much longer.
-    if not numbers.has(row.code) { continue }
-    family = series.family_of(catalog, families, traded.query.allows_late, row.year, row.code)
-      else continue
-    if with_figures.has(family) {
-      fail BadQuery {
-        message: "the conditions on `code` keep only part of {family_name(family)} for {families.years}: they leave out {row.code} in {row.year}",
-      }
-    }
-  }
-}
-
-fn numbers_in(catalog: Catalog, families: Families, chosen: Set<FamilyId>) -> Set<Text> {
-  proved require families.codes == catalog.codes
-
-  claim every id, code in catalog.codes {
-    if families.of_code[id] is some(family) and chosen.has(family) { result.has(code.number) }
-  }
-
-  var numbers = Set<Text>()
-  for id, code in catalog.codes {
-    if families.of_code[id] is some(family) and chosen.has(family) { numbers.add(code.number) }
-  }
-
-  numbers
+  found
 }
 
 fn put_in_order(edit all: List<Group>) {
@@ -237,18 +211,7 @@ spec fn is_right(group: Group, catalog: Catalog, families: Families, traded: Tra
     }
 }
 
-// Whether some family has both a figure and a row that only the conditions on `code` leave out.
-spec fn has_partial_family(catalog: Catalog, families: Families, traded: Trade) -> Bool {
-  any family: FamilyId {
-    has_figure(catalog, families, traded, family) and any row in traded.rows {
-      year = value_of_digits(row.year, 10)
-      is_cut(traded.query.conditions, row.matched)
-        and belongs_to(catalog, families, traded.query.allows_late, year, row.code, family)
-    }
-  }
-}
-
-spec fn has_figure(catalog: Catalog, families: Families, traded: Trade, family: Int) -> Bool {
+pub spec fn has_figure(catalog: Catalog, families: Families, traded: Trade, family: Int) -> Bool {
   any figure in traded.figures {
     belongs_to(catalog, families, traded.query.allows_late, figure.year, figure.number, family)
   }

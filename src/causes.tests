@@ -2,7 +2,7 @@ import ./samples
 import ./years { Span }
 
 fn explained(read: History, years: Span) -> List<Explanation> {
-  explain(read, Families.new(read.catalog.codes, read.links(), years))
+  explain(read, Families.of(read, years))
 }
 
 fn kinds(lines: Str) -> List<Kind> {

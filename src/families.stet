@@ -45,6 +45,13 @@ pub spec fn Families.has_member(self, family: Int, id: Int) -> Bool {
   @of_code.get(id) is some(some(home)) and home == family
 }
 
+// The families that all of a history's links make over some years.
+pub fn Families.of(history: History, years: Span) -> Families {
+  claim result.are_of(history) and result.years == years
+
+  Families.new(history.catalog.codes, history.links(), years)
+}
+
 pub fn Families.new(codes: [Code], links: [Link], years: Span) -> Families {
   claim result.years == years and result.codes == codes and result.links == links
 

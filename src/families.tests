@@ -3,7 +3,7 @@ import ./samples
 
 fn families_in(text: Str, years: Span) -> List<FamilyId?> {
   read = history.read(text.replace(";", "\n"))
-  Families.new(read.catalog.codes, read.links(), years).of_code
+  Families.of(read, years).of_code
 }
 
 test "only changes between the chosen years join codes" {

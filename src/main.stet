@@ -4,12 +4,12 @@ import system { unquoted_line }
 import ./comparison { Disagreement }
 import ./families { Families }
 import ./history { History }
-import ./mistake { Mistake, Mistakes }
-import ./query { BadQuery, Query }
+import ./mistake { BadFile, BadOptions, Mistake }
+import ./query { Query }
+import ./refusals { Request }
 import ./report
 import ./series
-import ./trade
-import ./years { Span, Year }
+import ./years { Year }
 
 // Finds the smallest groups of tariff codes whose trade can be compared across years.
 type Command =
@@ -48,51 +48,17 @@ SeriesOptions is cli.Cli {
 
 type Output { text: Text, late_count: Size = 0 }
 
-type BadFile { name: Text, mistakes: List<Mistake> }
-type BadYears { message: Text }
-
-// Passes a file's text to `read`, and adds the file's name to any Mistake.
-fn with_file<T: Owned>(
-  file: cli.File,
-  read: fn(Str) -> T fails Mistake | Mistakes | Disagreement | BadYears | BadQuery,
-) -> T {
-  read(io.read_text(file.path())) catch e {
-    match e {
-      Mistake(mistake) => fail BadFile { name: file.text(), mistakes: [mistake] }
-      Mistakes(mistakes) => fail BadFile { name: file.text(), mistakes: mistakes.all }
-      else => fail e
-    }
+fn read_history(file: cli.File) -> History {
+  comparison.read_with_both(io.read_text(file.path())) catch Mistake(mistake) {
+    fail BadFile { name: file.text(), mistakes: [mistake] }
   }
-}
-
-fn read_history(file: cli.File) -> History { with_file(file, comparison.read_with_both) }
-
-// An end that the options leave out comes from `usual`.
-fn choose_years(from: Year?, to: Year?, usual: Span) -> Span {
-  first = from else usual.first
-  last = to else usual.last
-  if first > last {
-    fail BadYears { message: "there are no years from {first} to {last}" }
-  }
-
-  Span { first, last }
-}
-
-fn families_for(history: History, years: Span) -> Families {
-  known = history.catalog.years
-  if not (known.has(years.first) and known.has(years.last)) {
-    fail BadYears {
-      message: "can't compare {years}, since the tables cover {known}: set --from and --to",
-    }
-  }
-
-  Families.new(history.catalog.codes, history.links(), years)
 }
 
 fn families_output(tables: cli.File, options: YearOptions) -> Text {
   history = read_history(tables)
-  years = choose_years(options.from, options.to, history.catalog.years)
-  report.groupings(history, families_for(history, years))
+  covered = history.catalog.years
+  years = refusals.choose_years(options.from, options.to, usual: covered, covered)
+  report.groupings(history, Families.of(history, years))
 }
 
 // cli keeps only the last use of an option that isn't a List, and its help offers to repeat a List.
@@ -103,22 +69,29 @@ fn times_given(option: Str) -> Size {
 }
 
 fn series_output(tables: cli.File, trade_file: cli.File, options: SeriesOptions) -> Output {
-  if times_given("--value") > 1 { fail BadQuery { message: "--value can only be given once" } }
+  if times_given("--value") > 1 {
+    fail BadOptions { message: "--value can only be given once" }
+  }
+
   summed = options.value else "value"
   query = Query.new(options.wanted, options.unwanted, summed, options.by, options.late)
   history = read_history(tables)
-  with_file(trade_file, extract => {
-    traded = trade.parse(extract, query)
-    families = families_for(history, choose_years(options.from, options.to, traded.years))
-    text = if options.csv {
-      report.series_csv(history, families, traded)
-    } else {
-      report.series_table(history, families, traded)
-    }
+  request = Request { query, from: options.from, to: options.to, is_csv: options.csv }
+  made =
+    refusals.checked_breakdown(history, request, trade_file.text(), io.read_text(trade_file.path()))
+  late_count = if options.late {
+    series.late_count(history.catalog, made.families, made.traded.figures)
+  } else {
+    0
+  }
 
-    if not options.late { return Output { text } }
-    Output { text, late_count: series.late_count(history.catalog, families, traded.figures) }
-  })
+  text = if options.csv {
+    report.series_csv(history, made)
+  } else {
+    report.series_table(history, made)
+  }
+
+  Output { text, late_count }
 }
 
 fn output_of(command: Command) -> Output {
@@ -157,8 +130,7 @@ fn main() -> u8 {
         for mistake in bad.mistakes { complain("{bad.name}:{mistake.line}: {mistake.message}") }
         1
       }
-      BadYears(bad) => stop(2, bad.message)
-      BadQuery(bad) => stop(2, bad.message)
+      BadOptions(bad) => stop(2, bad.message)
       io.Error(error) => stop(2, "{error.unquoted()}")
       Disagreement(disagreement) => {
         for difference in disagreement.differences { Log.line(unquoted_line(difference)) }

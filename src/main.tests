@@ -3,6 +3,7 @@ import csv
 import random
 import server/scenarios { CommandResult, run_command, write_file }
 import ./old_reader { OldReader, Reading }
+import ./years { Span }
 
 const example_tables: [u8] = embed "../example/tables.txt"
 const example_trade: [u8] = embed "../example/trade.csv"

@@ -1,5 +1,6 @@
 // Which rows a series is asked to add up, which of their columns, and in what groups.
 import unicode
+import ./mistake { BadOptions }
 
 // Its columns are named as column_name gives them.
 pub data Query {
@@ -18,9 +19,6 @@ pub table Kind | option: Str {
 
 // A position in a Query's conditions.
 pub type ConditionId = Size
-
-// Options that make no sense, either by themselves or for the file that they're used on.
-pub data BadQuery { message: Text }
 
 // The form in which a column's name is compared and printed, from a header or from an option.
 pub fn column_name(written: Str) -> Text { unicode.lower(written.trim()) }
@@ -42,16 +40,16 @@ pub fn Query.new(
     + unwanted.map(written => Condition.parse(:unwanted, written))
 
   summed = column_name(value)
-  if summed is "year" | "code" { fail BadQuery { message: "--value can't name `{summed}`" } }
+  if summed is "year" | "code" { fail BadOptions { message: "--value can't name `{summed}`" } }
 
   names = by.map(column_name)
   for at, name in names {
-    if name is "year" | "code" { fail BadQuery { message: "--by can't name `{name}`" } }
+    if name is "year" | "code" { fail BadOptions { message: "--by can't name `{name}`" } }
     if name == summed {
-      fail BadQuery { message: "--by can't name `{name}`, which is added up" }
+      fail BadOptions { message: "--by can't name `{name}`, which is added up" }
     }
 
-    if names[..at].has(name) { fail BadQuery { message: "--by names `{name}` twice" } }
+    if names[..at].has(name) { fail BadOptions { message: "--by names `{name}` twice" } }
   }
 
   Query { conditions, summed, by: names, allows_late }
@@ -59,10 +57,10 @@ pub fn Query.new(
 
 fn Condition.parse(kind: Kind, written: Str) -> Condition {
   (name, some(text)) = written.cut('=')
-    else fail BadQuery { message: "{kind.option} takes NAME=TEXT, but `{written}` has no `=`" }
+    else fail BadOptions { message: "{kind.option} takes NAME=TEXT, but `{written}` has no `=`" }
   column = column_name(name)
   if column == "year" {
-    fail BadQuery { message: "{kind.option} can't name `year`: set --from and --to" }
+    fail BadOptions { message: "{kind.option} can't name `year`: set --from and --to" }
   }
 
   Condition { kind, column, text: trimmed(text), written }

@@ -2,14 +2,15 @@
 import big { Integer }
 import csv
 import unicode
-import ./breakdown { Group, Place }
+import ./breakdown { Breakdown, Group, Place, are_groups_of }
 import ./catalog { Catalog, CodeId }
 import ./causes { Cause, Explanation }
 import ./families { Families, FamilyId, family_name }
 import ./history { History }
-import ./query { BadQuery }
+import ./query { Query }
 import ./series { Column, adds_up }
 import ./trade { Trade, is_worth, value_text }
+import ./years { Span }
 
 pub fn agreement(history: History) -> Text {
   codes = history.catalog.codes.size.with_noun("code", "codes")
@@ -42,13 +43,15 @@ pub fn groupings(history: History, families: Families) -> Text {
 
 // A table with a row for each of a group's families, a row for its total and a column for each
 // year, and then the groupings.
-pub fn series_table(history: History, families: Families, traded: Trade) -> Text {
-  proved require families.are_of(history)
+pub fn series_table(history: History, take made: Breakdown) -> Text {
+  proved require made.families.are_of(history)
+  proved require are_groups_of(made.groups, history.catalog, made.families, made.traded)
 
+  Breakdown { families, traded, groups } = take made
   explanations = causes.explain(history, families)
   var rows = List<List<Text>>()
-  rows.push(headings(families, traded))
-  for group in breakdown.groups(history.catalog, families, traded) {
+  rows.push(headings(traded.query, families.years))
+  for group in take groups {
     labels: List<Text> = group.cells.map(cell => if cell.is_empty() { "(blank)" } else { cell })
     for family in group.listed {
       cells = group.columns.map(
@@ -71,14 +74,15 @@ pub fn series_table(history: History, families: Families, traded: Trade) -> Text
 
 // A row for each of a group's families, with its codes and changes. There are no rows of totals, so
 // that summing a column doesn't count the trade twice.
-pub fn series_csv(history: History, families: Families, traded: Trade) -> Text {
-  proved require families.are_of(history)
+pub fn series_csv(history: History, take made: Breakdown) -> Text {
+  proved require made.families.are_of(history)
+  proved require are_groups_of(made.groups, history.catalog, made.families, made.traded)
 
+  Breakdown { families, traded, groups } = take made
   explanations = causes.explain(history, families)
   descriptions = explanations.map(explanation => codes_and_changes(history.catalog, explanation))
-  groups = breakdown.groups(history.catalog, families, traded)  // Its refusals come first.
   var writer = csv.Writer.for_programs(',', line_ending: :lf)
-  writer.write_row(csv_headings(families, traded))
+  writer.write_row(csv_headings(traded.query, families.years))
   for group in take groups {
     for family in group.listed {
       cells = group.columns.map(
@@ -96,24 +100,14 @@ fn codes_and_changes(catalog: Catalog, explanation: Explanation) -> List<Text> {
   [members_text(explanation), changes.join("; ")]
 }
 
-fn headings(families: Families, traded: Trade) -> List<Text> {
-  var names = traded.query.by + ["family"]
-  for year in families.years.first..=families.years.last { names.push("{year}") }
+fn headings(query: Query, years: Span) -> List<Text> {
+  var names = query.by + ["family"]
+  for year in years.first..=years.last { names.push("{year}") }
   names
 }
 
-// A program that reads by heading would lose one of two columns with the same name.
-fn csv_headings(families: Families, traded: Trade) -> List<Text> {
-  names = headings(families, traded) + ["codes", "changes"]
-  for at, name in traded.query.by {
-    if names[at + 1..].has(name) {
-      fail BadQuery {
-        message: "with --csv, --by can't name `{name}`, since two columns would have that heading",
-      }
-    }
-  }
-
-  names
+pub fn csv_headings(query: Query, years: Span) -> List<Text> {
+  headings(query, years) + ["codes", "changes"]
 }
 
 // A 0 would say that nothing was traded, so a cell with no figure is none if the group has no

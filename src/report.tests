@@ -1,8 +1,9 @@
 import decimal
 import random
-import ./mistake { Mistakes }
+import ./mistake { BadFile, BadOptions }
 import ./old_reader { FullLink, OldReader }
-import ./query { BadQuery, Query }
+import ./query { Query }
+import ./refusals { Request }
 import ./samples
 import ./series
 import ./tables as table_syntax
@@ -49,13 +50,22 @@ fn random_late_sales(seed: u64, tables: Str) -> List<Sale> {
   sales
 }
 
+fn breakdown_of(read: History, span: Span, extract: Str, query: Query = Query {}) -> Breakdown {
+  refusals.checked_breakdown(
+    read,
+    Request { query, from: span.first, to: span.last },
+    "extract",
+    extract,
+  )
+}
+
 // The row for 2019 is outside the chosen years, and brings every value to two places.
-fn trade_of(sales: [Sale]) -> Trade {
+fn trade_of(sales: [Sale]) -> Text {
   rows = sales.map(sale => {
     "{sale.year},{sale.number},{decimal.text(sale.cents, 2).without_trailing_zeros()}\n"
   })
 
-  trade.parse("year,code,value\n{rows.join("")}2019,9,0.01")
+  "year,code,value\n{rows.join("")}2019,9,0.01"
 }
 
 // What a reader would work out by hand, from the figures and a family's printed codes.
@@ -83,9 +93,9 @@ test "both forms of a series match sums by hand" (seed: u64, one: SampleYear, ot
   read = history.read(tables)
   span = Span { first: min(one, other), last: max(one, other) }
   chosen = List.filled_by(span.last - span.first + 1, at => span.first + at)
-  grouped = Families.new(read.catalog.codes, read.links(), span)
-  as_csv = series_csv(read, grouped, trade_of(sales))
-  as_table = series_table(read, grouped, trade_of(sales))
+  grouped = Families.of(read, span)
+  as_csv = series_csv(read, breakdown_of(read, span, trade_of(sales)))
+  as_table = series_table(read, breakdown_of(read, span, trade_of(sales)))
   table_rows = as_table.lines().map(line => line.words().list().join(" "))
 
   var all_codes = List<Str>()
@@ -150,8 +160,8 @@ test "a family is printed with all its changes" (seed: u64, one: SampleYear, oth
   old_links = OldReader.read(tables).links
   read = history.read(tables)
   for span in [read.catalog.years, Span { first: min(one, other), last: max(one, other) }] {
-    grouped = Families.new(read.catalog.codes, read.links(), span)
-    as_csv = series_csv(read, grouped, trade_of([]))
+    grouped = Families.of(read, span)
+    as_csv = series_csv(read, breakdown_of(read, span, trade_of([])))
     as_text = groupings(read, grouped)
     for at, family in as_text.split_text("\nF").list()[1..] {
       lines = family.lines()
@@ -266,7 +276,7 @@ fn check_extract(seed: u64, tables: Str, all_sales: [Sale], span: Span, allows_l
   kept = rows.filter(row => row.sale.is_known and is_kept_by_hand(row, choices))
   has_slip = choices.any(choice => rows.all(row => row.tags[choice.column] != choice.tag))
   if has_slip or kept.is_empty() {
-    expect trade.parse(extract_of(rows, choices), query) fails BadQuery { .. }
+    expect trade.parse(extract_of(rows, choices), query) fails BadOptions { .. }
     return
   }
 
@@ -276,15 +286,15 @@ fn check_extract(seed: u64, tables: Str, all_sales: [Sale], span: Span, allows_l
 
   read = history.read(tables)
   chosen = List.filled_by(span.last - span.first + 1, at => span.first + at)
-  grouped = Families.new(read.catalog.codes, read.links(), span)
+  grouped = Families.of(read, span)
   late =
     kept.filter(row => span.has(row.sale.year) and not was_in_force(row.sale.code, row.sale.year))
   if late.any(row => not allows_late or row.sale.year == span.first) {
-    expect series_csv(read, grouped, traded) fails Mistakes { .. }
-    expect series_table(read, grouped, traded) fails Mistakes { .. }
+    expect breakdown_of(read, span, extract_of(rows, choices), query) fails BadFile { .. }
     return
   }
 
+  made = breakdown_of(read, span, extract_of(rows, choices), query)
   expect series.late_count(read.catalog, grouped, traded.figures) == late.size
   members = causes.explain(read, grouped).map(members_text)
   all_codes = members.flat_map(codes => codes.words().list())
@@ -316,9 +326,9 @@ fn check_extract(seed: u64, tables: Str, all_sales: [Sale], span: Span, allows_l
     in_table.push("{label}total {totals.join(" ")}")
   }
 
-  as_csv = csv.rows(series_csv(read, grouped, traded), ',')
+  as_csv = csv.rows(series_csv(read, made), ',')
   expect as_csv.map(row => copy row[..row.size - 1]) == in_csv
-  as_table = series_table(read, grouped, traded)
+  as_table = series_table(read, made)
   (table_part, list_part) = as_table.cut_text("\n\n")
   expect table_part.lines().map(line => line.words().list().join(" ")) == in_table
   expect list_part == groupings(read, grouped)
@@ -341,7 +351,7 @@ test "conditions on `code` give all of a family's trade, or none" (seed: u64, fi
 
   read = history.read(tables)
   span = Span { first, last: 2024 }
-  grouped = Families.new(read.catalog.codes, read.links(), span)
+  grouped = Families.of(read, span)
   members = causes.explain(read, grouped).map(members_text)
   (allows_late, is_wanted) = (each(true, false), each(true, false))
   named = List.filled_by(1 + rng.below(3), _ => sales[rng.below(sales.size)].number[..])
@@ -362,20 +372,19 @@ test "conditions on `code` give all of a family's trade, or none" (seed: u64, fi
   wanted = if is_wanted { on_code + ["code=9"] } else { [] }
   unwanted = if is_wanted { ["flow=out"] } else { on_code + ["flow=out"] }
   by: List<Text> = if rng.below(2) == 0 { ["c0"] } else { [] }
-  traded = trade.parse(extract, Query.new(wanted, unwanted, "value", by, allows_late))
+  query = Query.new(wanted, unwanted, "value", by, allows_late)
   traded_families = kept.filter_map(sale => family_by_hand(sale, members, span, allows_late))
   for sale in cut {
     family = family_by_hand(sale, members, span, allows_late) else continue
     if not traded_families.has(family) { continue }
     message = "the conditions on `code` keep only part of F{family + 1} for {span}: they leave out {sale.number} in {sale.year}"
-    expect series_csv(read, grouped, traded) fails BadQuery { message }
-    expect series_table(read, grouped, traded) fails BadQuery { message }
+    expect breakdown_of(read, span, extract, query) fails BadOptions { message }
     return
   }
 
   // A family with a figure then has the amounts that it has with no condition on `code`.
   whole = (kept + cut).filter(sale => family_by_hand(sale, members, span, allows_late) is not none)
-  rows = csv.rows(series_csv(read, grouped, traded), ',')
+  rows = csv.rows(series_csv(read, breakdown_of(read, span, extract, query)), ',')
   for family in traded_families {
     codes = members[family].words().list()
     for year in span.first..=span.last {

@@ -2,7 +2,6 @@
 import big { Integer }
 import ./catalog { Catalog }
 import ./families { Families, FamilyId }
-import ./mistake { Mistake }
 import ./trade { Figure }
 import ./years { Year }
 
@@ -16,27 +15,23 @@ pub spec fn Column.units_of(self, family: FamilyId) -> Int {
   if @by_family.get(family) is some(units) { units.value() } else { 0 }
 }
 
-// A figure in a chosen year has no family. `unknown_codes` says which, and why.
-pub data NoFamily {}
-
-// Returns a column for each of the families' years.
+// Returns a column for each of the families' years, or none if a figure in one of them has no
+// family.
 pub fn columns(
   catalog: Catalog,
   families: Families,
   figures: [Figure],
   allows_late: Bool,
-) -> List<Column> {
+) -> List<Column>? {
   proved require families.codes == catalog.codes
 
-  claim if succeeds {
-    is_series_of(result, catalog, families, figures, allows_late)
-  }
+  claim if result is some(all) { is_series_of(all, catalog, families, figures, allows_late) }
 
-  claim fails == has_unknown_code(catalog, families, figures, allows_late)
+  claim (result is none) == has_unknown_code(catalog, families, figures, allows_late)
 
   var all = List<Column>()
   for year in families.years.first..families.years.last + 1 {
-    all.push(column_for(catalog, families, figures, allows_late, year))
+    all.push(try column_for(catalog, families, figures, allows_late, year))
   }
 
   all
@@ -129,16 +124,16 @@ fn column_for(
   figures: [Figure],
   allows_late: Bool,
   year: Int,
-) -> Column {
+) -> Column? {
   proved require families.codes == catalog.codes and families.years.has(year)
 
-  claim if succeeds { has_no_stray_trade(result, families, figures, allows_late) }
-  claim if succeeds { result.year == year and adds_up(result, figures) }
-  claim if succeeds {
-    has_each_share(result, catalog, families, figures, allows_late)
+  claim if result is some(column) { has_no_stray_trade(column, families, figures, allows_late) }
+  claim if result is some(column) { column.year == year and adds_up(column, figures) }
+  claim if result is some(column) {
+    has_each_share(column, catalog, families, figures, allows_late)
   }
 
-  claim fails == any figure in figures {
+  claim (result is none) == any figure in figures {
     figure.year == year and is_refused(catalog, families, figure, allows_late)
   }
 
@@ -156,8 +151,7 @@ fn column_for(
     )
 
     if figure.year != year { continue }
-    home = family_of(catalog, families, allows_late, figure.year, figure.number)
-      else fail NoFamily {}
+    home = try family_of(catalog, families, allows_late, figure.year, figure.number)
     edit units = by_family.get_or_insert(home, zero)
     units = units.add(figure.units)
     total = total.add(figure.units)
@@ -183,45 +177,6 @@ pub fn family_of(
   if not families.years.has(year) { return none }
   if catalog.find(number, year) is some(id) { return families.of_code[id] }
   if allows_late { families.of_code[try catalog.find_closed(number, year)] } else { none }
-}
-
-// Returns a mistake for each number that's refused, at its first refused figure and in their order.
-pub fn unknown_codes(
-  catalog: Catalog,
-  families: Families,
-  figures: [Figure],
-  allows_late: Bool,
-) -> List<Mistake> {
-  proved require families.codes == catalog.codes
-
-  claim result.is_empty() == not has_unknown_code(catalog, families, figures, allows_late)
-
-  var mistakes = List<Mistake>(), reported = Set<Text>()
-  for figure in figures {
-    invariant mistakes.size == reported.size
-
-    if not families.years.has(figure.year) { continue }
-    home = family_of(catalog, families, allows_late, figure.year, figure.number)
-    if home is none and reported.add(figure.number) {
-      mistakes.push(refusal(catalog, families, figure, allows_late))
-    }
-  }
-
-  mistakes
-}
-
-// Says why a figure in a chosen year has no family.
-fn refusal(catalog: Catalog, families: Families, figure: Figure, allows_late: Bool) -> Mistake {
-  var message = "the tables have no code {figure.number} in {figure.year}"
-
-  // A code that ended before the chosen years has no family, and a late figure can't add one.
-  if allows_late and catalog.find_closed(figure.number, figure.year) is not none {
-    message.add(
-      ", and the one that closed has no family in {families.years}: set --from {figure.year - 1}"
-    )
-  }
-
-  Mistake { line: figure.line, message }
 }
 
 // How many of the figures a series counts late, if it allows them and refuses none.

@@ -1,5 +1,6 @@
 import ./history
-import ./mistake { Mistakes }
+import ./mistake { BadFile, Mistake }
+import ./refusals { Request }
 import ./years { Span }
 
 // 1 splits into 2 and 3 in 2021, and its number is reused in 2022.
@@ -7,15 +8,12 @@ const split_and_reuse =
   "year 2020\nopen 1\nyear 2021\nclose 1\nopen 2 3\n1 -> 2 3\nyear 2022\nopen 1"
 
 fn series_of(rows: Str, years: Span = Span { first: 2020, last: 2022 }) -> List<Text> {
-  read = history.read(split_and_reuse)
-  grouped = Families.new(read.catalog.codes, read.links(), years)
-  figures = trade.parse("year,code,value {rows}".replace(" ", "\n")).figures
-  all = columns(read.catalog, grouped, figures, allows_late: false) catch NoFamily(_) {
-    fail Mistakes { all: unknown_codes(read.catalog, grouped, figures, allows_late: false) }
-  }
-
-  all.map(column => {
-    amounts = List.filled_by(grouped.count, id => column.by_family.get(id) else Integer.from_int(0))
+  text = "year,code,value {rows}".replace(" ", "\n")
+  request = Request { from: years.first, to: years.last }
+  made = refusals.checked_breakdown(history.read(split_and_reuse), request, "extract", text)
+  made.groups[0].columns.map(column => {
+    amounts =
+      List.filled_by(made.families.count, id => column.by_family.get(id) else Integer.from_int(0))
     "{amounts} = {column.total}"
   })
 }
@@ -32,8 +30,9 @@ test "rows for the same code add up, past 64 bits and below zero" {
 }
 
 test "a figure for a code that's not in force is refused, if its year is chosen" {
-  expect series_of("2020,1,5 2021,1,5") fails Mistakes {
-    all: [Mistake { line: 3, message: "the tables have no code 1 in 2021" }],
+  expect series_of("2020,1,5 2021,1,5") fails BadFile {
+    name: "extract",
+    mistakes: [Mistake { line: 3, message: "the tables have no code 1 in 2021" }],
   }
 
   expect series_of("2020,1,5 2021,1,5", Span { first: 2020, last: 2020 }) == ["[5] = 5"]

@@ -2,8 +2,8 @@
 import big { Integer }
 import csv
 import ./matcher { Matcher, NearMiss }
-import ./mistake { Mistake }
-import ./query { BadQuery, ConditionId, Query, column_name, is_cut, is_kept, is_unknown, trimmed }
+import ./mistake { BadOptions, Mistake }
+import ./query { ConditionId, Query, column_name, is_cut, is_kept, is_unknown, trimmed }
 import ./tables { Number }
 import ./years { Span, Year }
 
@@ -130,12 +130,12 @@ pub fn parse(text: Str, query: Query = Query {}) -> Trade {
   })
 
   if has_match.find(false) is some(id) {
-    fail BadQuery { message: "no row matches `{query.conditions[id].written}`" }
+    fail BadOptions { message: "no row matches `{query.conditions[id].written}`" }
   }
 
   all_years = span else fail no_figures
   places = written_places.max()
-    else fail BadQuery { message: "the conditions together keep no row" }
+    else fail BadOptions { message: "the conditions together keep no row" }
   for at, edit figure in figures {
     invariant every id, each in figures {
       is_read_from(each, if id < at { places } else { written_places[id] }, kept[id])
@@ -150,15 +150,6 @@ pub fn parse(text: Str, query: Query = Query {}) -> Trade {
   }
 
   Trade { query, figures, years: all_years, places, near_miss, cut, unknown, rows, kept }
-}
-
-// `parse` leaves this to its caller, since mistakes in the years and the codes are reported first.
-pub fn Trade.check_spellings(self) {
-  miss = @near_miss else return
-  condition = @query.conditions[miss.like].written
-  fail BadQuery {
-    message: "line {miss.line} has `{miss.cell}`, which is like `{condition}` but doesn't match it: name each spelling in a --where or a --without",
-  }
 }
 
 fn Row.left_out(self, year: Year) -> LeftOut { LeftOut { year, code: @code, group: @group } }

@@ -114,13 +114,13 @@ test "a cell has to be just the text, but for spaces and tabs around either" {
   expect kept_values(["note=a=b"]) == ["1"]
   expect kept_values(["note="]) == ["2", "4"]
   expect kept_values(["value=3"], ["code=2"]) == ["3"]
-  expect kept_values([each("país=D", "país=DE\n", "value=3.0", "code=01")]) fails BadQuery { .. }
+  expect kept_values([each("país=D", "país=DE\n", "value=3.0", "code=01")]) fails BadOptions { .. }
 }
 
 test "conditions on a column are alternatives, each column has to match, and --without wins" {
   expect kept_values(["país=DE", "note=", "País=CN"]) == ["2", "4"]
   expect kept_values(["país=DE", "país=CN"], ["país=CN", "note=a=b"]) == ["2"]
-  expect kept_values(["país=DE"], ["país=DE"]) fails BadQuery { .. }
+  expect kept_values(["país=DE"], ["país=DE"]) fails BadOptions { .. }
 }
 
 test "a row that's left out still needs its cells and a year" {
@@ -135,6 +135,6 @@ test "a row that's left out still needs its cells and a year" {
 
 test "no condition matches a file with no rows" {
   query = Query.new(["code=1"])
-  expect parse("year,code,value", query) fails BadQuery { message: "no row matches `code=1`" }
+  expect parse("year,code,value", query) fails BadOptions { message: "no row matches `code=1`" }
   expect parse("", query) fails Mistake { line: 1, message: "there are no figures" }
 }

@@ -1,0 +1,189 @@
+// Refuses a series that can't be made, or that would mislead.
+import ./breakdown { Breakdown, Group, are_groups_of, has_figure }
+import ./catalog { Catalog }
+import ./families { Families, FamilyId, family_name }
+import ./history { History }
+import ./mistake { BadFile, BadOptions, Mistake }
+import ./query { Query, is_cut }
+import ./report
+import ./series { belongs_to, has_unknown_code }
+import ./trade { Figure, Trade }
+import ./years { Span, Year }
+
+// What the options of `series` ask for.
+pub data Request {
+  query: Query = Query {},
+  from: Year? = none,
+  to: Year? = none,
+  is_csv: Bool = false,
+}
+
+// Makes a series from the text of a file of trade figures. Each step may refuse it, so this is the
+// order of the refusals. Only the options themselves and the tables come earlier.
+pub fn checked_breakdown(history: History, request: Request, name: Str, text: Str) -> Breakdown {
+  claim if succeeds {
+    result.families.are_of(history)
+      and are_groups_of(result.groups, history.catalog, result.families, result.traded)
+  }
+
+  claim if succeeds {
+    not has_unknown_code(
+      history.catalog, result.families, result.traded.figures, result.traded.query.allows_late,
+    )
+      and result.traded.near_miss is none
+      and not has_partial_family(history.catalog, result.families, result.traded)
+  }
+
+  // Once the years are chosen, a run is refused for just these reasons, and its codes come first.
+  claim every breakdown.groups(catalog, families, traded) returned _ {
+    (fails BadFile) == has_unknown_code(catalog, families, traded.figures, traded.query.allows_late)
+      and if not (fails BadFile) {
+        fails
+          == (traded.near_miss is not none
+            or has_partial_family(catalog, families, traded)
+            or check_csv_headings failed _)
+      }
+  }
+
+  catalog = history.catalog
+  traded = trade.parse(text, request.query) catch Mistake(mistake) {
+    fail BadFile { name, mistakes: [mistake] }
+  }
+
+  years = choose_years(request.from, request.to, traded.years, catalog.years)
+  families = Families.of(history, years)
+  groups = breakdown.groups(catalog, families, traded) else fail BadFile {
+    name,
+    mistakes: unknown_codes(catalog, families, traded.figures, traded.query.allows_late),
+  }
+
+  check_spellings(traded)
+  check_families_are_whole(groups, catalog, families, traded)
+  if request.is_csv { check_csv_headings(traded.query, years) }
+  Breakdown { families, traded, groups }
+}
+
+// An end that the options leave out comes from `usual`. The tables are for the `covered` years.
+pub fn choose_years(from: Year?, to: Year?, usual: Span, covered: Span) -> Span {
+  first = from else usual.first
+  last = to else usual.last
+  if first > last {
+    fail BadOptions { message: "there are no years from {first} to {last}" }
+  }
+
+  years = Span { first, last }
+  if not (covered.has(first) and covered.has(last)) {
+    fail BadOptions {
+      message: "can't compare {years}, since the tables cover {covered}: set --from and --to",
+    }
+  }
+
+  years
+}
+
+// Returns a mistake for each number that's refused, at its first refused figure and in their order.
+fn unknown_codes(
+  catalog: Catalog,
+  families: Families,
+  figures: [Figure],
+  allows_late: Bool,
+) -> List<Mistake> {
+  proved require families.codes == catalog.codes
+
+  claim result.is_empty() == not has_unknown_code(catalog, families, figures, allows_late)
+
+  var mistakes = List<Mistake>(), reported = Set<Text>()
+  for figure in figures {
+    invariant mistakes.size == reported.size
+
+    if not families.years.has(figure.year) { continue }
+    home = series.family_of(catalog, families, allows_late, figure.year, figure.number)
+    if home is none and reported.add(figure.number) {
+      mistakes.push(refusal(catalog, families, figure, allows_late))
+    }
+  }
+
+  mistakes
+}
+
+// Says why a figure in a chosen year has no family.
+fn refusal(catalog: Catalog, families: Families, figure: Figure, allows_late: Bool) -> Mistake {
+  var message = "the tables have no code {figure.number} in {figure.year}"
+
+  // A code that ended before the chosen years has no family, and a late figure can't add one.
+  if allows_late and catalog.find_closed(figure.number, figure.year) is not none {
+    message.add(
+      ", and the one that closed has no family in {families.years}: set --from {figure.year - 1}"
+    )
+  }
+
+  Mistake { line: figure.line, message }
+}
+
+fn check_spellings(traded: Trade) {
+  miss = traded.near_miss else return
+  condition = traded.query.conditions[miss.like].written
+  fail BadOptions {
+    message: "line {miss.line} has `{miss.cell}`, which is like `{condition}` but doesn't match it: name each spelling in a --where or a --without",
+  }
+}
+
+fn check_families_are_whole(all: [Group], catalog: Catalog, families: Families, traded: Trade) {
+  proved require families.codes == catalog.codes
+  proved require are_groups_of(all, catalog, families, traded)
+
+  claim fails == has_partial_family(catalog, families, traded)
+
+  if traded.cut.is_empty() { return }
+  with_figures = breakdown.traded_families(all, catalog, families, traded)
+  numbers = numbers_in(catalog, families, with_figures)
+  for row in traded.cut {
+    // This only saves looking up the family, which takes much longer.
+    if not numbers.has(row.code) { continue }
+    family = series.family_of(catalog, families, traded.query.allows_late, row.year, row.code)
+      else continue
+    if with_figures.has(family) {
+      fail BadOptions {
+        message: "the conditions on `code` keep only part of {family_name(family)} for {families.years}: they leave out {row.code} in {row.year}",
+      }
+    }
+  }
+}
+
+fn numbers_in(catalog: Catalog, families: Families, chosen: Set<FamilyId>) -> Set<Text> {
+  proved require families.codes == catalog.codes
+
+  claim every id, code in catalog.codes {
+    if families.of_code[id] is some(family) and chosen.has(family) { result.has(code.number) }
+  }
+
+  var numbers = Set<Text>()
+  for id, code in catalog.codes {
+    if families.of_code[id] is some(family) and chosen.has(family) { numbers.add(code.number) }
+  }
+
+  numbers
+}
+
+// Whether some family has both a figure and a row that only the conditions on `code` leave out.
+spec fn has_partial_family(catalog: Catalog, families: Families, traded: Trade) -> Bool {
+  any family: FamilyId {
+    has_figure(catalog, families, traded, family) and any row in traded.rows {
+      year = value_of_digits(row.year, 10)
+      is_cut(traded.query.conditions, row.matched)
+        and belongs_to(catalog, families, traded.query.allows_late, year, row.code, family)
+    }
+  }
+}
+
+// A program that reads by heading would lose one of two columns with the same name.
+fn check_csv_headings(query: Query, years: Span) {
+  names = report.csv_headings(query, years)
+  for at, name in query.by {
+    if names[at + 1..].has(name) {
+      fail BadOptions {
+        message: "with --csv, --by can't name `{name}`, since two columns would have that heading",
+      }
+    }
+  }
+}
