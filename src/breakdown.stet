@@ -1,8 +1,9 @@
 // Breaks a series down into groups, by the cells in the `--by` columns.
-import ./catalog { Catalog }
-import ./families { Families, FamilyId }
+import ./families { FamilyId }
+import ./finder { FamilyFinder }
+import ./history { History }
 import ./query { is_unknown }
-import ./series { Column, belongs_to, has_unknown_code, is_refused, is_series_of, share }
+import ./series { Column, is_series_of, share }
 import ./trade { Figure, Trade }
 
 part proofs/breakdown
@@ -18,88 +19,74 @@ pub data Group {
 pub data Place { year: Int, family: FamilyId }
 
 // All that a series is printed from.
-pub data Breakdown { families: Families, traded: Trade, groups: List<Group> }
+pub data Breakdown { finder: FamilyFinder, traded: Trade, groups: List<Group> }
+
+// Whether its families are those of a history, and its groups are those of its own trade.
+pub spec fn Breakdown.is_from(self, history: History) -> Bool {
+  @finder.families.are_of(history)
+    and identical(@finder.catalog, history.catalog)
+    and are_groups_of(@groups, @finder, @traded)
+}
 
 // Returns the groups to print, in order, or none if a figure in a chosen year has no family. With
 // no `--by` there's just one group, which has no cells and lists every family.
-pub fn groups(catalog: Catalog, families: Families, traded: Trade) -> List<Group>? {
-  proved require families.codes == catalog.codes
-
-  claim if result is some(all) { are_groups_of(all, catalog, families, traded) }
-  claim (result is none)
-    == has_unknown_code(catalog, families, traded.figures, traded.query.allows_late)
+pub fn groups(finder: FamilyFinder, traded: Trade) -> List<Group>? {
+  claim if result is some(all) { are_groups_of(all, finder, traded) }
+  claim (result is none) == finder.refuses_any(traded.figures)
 
   all = if traded.query.by.is_empty() {
-    [try whole(catalog, families, traded)]
+    [try whole(finder, traded)]
   } else {
-    try by_cells(catalog, families, traded)
+    try by_cells(finder, traded)
   }
 
-  proof groups_add_up(all, catalog, families, traded)
+  proof groups_add_up(all, finder, traded)
   all
 }
 
-pub spec fn are_groups_of(
-  all: [Group],
-  catalog: Catalog,
-  families: Families,
-  traded: Trade,
-) -> Bool {
-  (every group in all { is_right(group, catalog, families, traded) })
+pub spec fn are_groups_of(all: [Group], finder: FamilyFinder, traded: Trade) -> Bool {
+  (every group in all { is_right(group, finder, traded) })
     and are_in_order(all)
-    and has_every_figure(all, families, traded.figures)
-    and add_up(all, catalog, families, traded)
+    and has_every_figure(all, finder, traded.figures)
+    and add_up(all, finder, traded)
 }
 
-fn whole(catalog: Catalog, families: Families, traded: Trade) -> Group? {
-  proved require families.codes == catalog.codes and traded.query.by.is_empty()
+fn whole(finder: FamilyFinder, traded: Trade) -> Group? {
+  proved require traded.query.by.is_empty()
 
-  claim if result is some(group) {
-    group.cells.is_empty() and is_right(group, catalog, families, traded)
-  }
+  claim if result is some(group) { group.cells.is_empty() and is_right(group, finder, traded) }
+  claim (result is none) == finder.refuses_any(traded.figures)
 
-  claim (result is none)
-    == has_unknown_code(catalog, families, traded.figures, traded.query.allows_late)
-
-  listed = List.filled_by(families.count, family => FamilyId(family))
+  listed = List.filled_by(finder.families.count, family => FamilyId(family))
   prove traded.figures_in([]) == traded.figures
-  columns = try series.columns(catalog, families, traded.figures, traded.query.allows_late)
-  Group {
-    cells: [],
-    listed,
-    columns,
-    unknown: unknown_places(catalog, families, traded).get([]) else Set(),
-  }
+  columns = try series.columns(finder, traded.figures)
+  Group { cells: [], listed, columns, unknown: unknown_places(finder, traded).get([]) else Set() }
 }
 
-fn by_cells(catalog: Catalog, families: Families, traded: Trade) -> List<Group>? {
-  proved require families.codes == catalog.codes and not traded.query.by.is_empty()
+fn by_cells(finder: FamilyFinder, traded: Trade) -> List<Group>? {
+  proved require not traded.query.by.is_empty()
 
   claim if result is some(all) {
-    every group in all { is_right(group, catalog, families, traded) }
+    (every group in all { is_right(group, finder, traded) })
+      and are_in_order(all)
+      and has_every_figure(all, finder, traded.figures)
   }
 
-  claim if result is some(all) {
-    are_in_order(all) and has_every_figure(all, families, traded.figures)
-  }
-
-  claim (result is none)
-    == has_unknown_code(catalog, families, traded.figures, traded.query.allows_late)
+  claim (result is none) == finder.refuses_any(traded.figures)
 
   var all = List<Group>()
   parts = traded.figures.group_by(figure => figure.group)
-  unknown = unknown_places(catalog, families, traded)
+  unknown = unknown_places(finder, traded)
   for cells, figures in parts {
-    invariant every group in all { is_right(group, catalog, families, traded) }
+    invariant every group in all { is_right(group, finder, traded) }
     invariant every group in all { not _rest.has(group.cells) }
     invariant every j in 0..all.size {
       every i in 0..j { all[i].cells != all[j].cells }
     }
 
     invariant every figure in traded.figures {
-      if families.years.has(figure.year) and not _rest.has(figure.group) {
-        not is_refused(catalog, families, figure, traded.query.allows_late)
-          and any group in all { group.cells == figure.group }
+      if finder.families.years.has(figure.year) and not _rest.has(figure.group) {
+        not finder.is_refused(figure) and any group in all { group.cells == figure.group }
       }
     }
 
@@ -108,9 +95,9 @@ fn by_cells(catalog: Catalog, families: Families, traded: Trade) -> List<Group>?
       if figure.group == cells { figures.has(figure) }
     }
 
-    columns = try series.columns(catalog, families, figures, traded.query.allows_late)
+    columns = try series.columns(finder, figures)
     listed = families_with_figures(columns)
-    proof figures_have_a_family(columns, catalog, families, figures, traded.query.allows_late)
+    proof figures_have_a_family(columns, finder, figures)
     if not listed.is_empty() {
       all.push(Group { cells, listed, columns, unknown: unknown.get(cells) else Set() })
     }
@@ -121,17 +108,11 @@ fn by_cells(catalog: Catalog, families: Families, traded: Trade) -> List<Group>?
 }
 
 // Returns the places with an unknown amount, for each group that has any.
-fn unknown_places(
-  catalog: Catalog,
-  families: Families,
-  traded: Trade,
-) -> Map<List<Text>, Set<Place>> {
-  proved require families.codes == catalog.codes
-
+fn unknown_places(finder: FamilyFinder, traded: Trade) -> Map<List<Text>, Set<Place>> {
   claim every cells: List<Text> {
     every place: Place {
       (result.get(cells) is some(places) and places.has(place))
-        == has_unknown_amount(catalog, families, traded, cells, place)
+        == has_unknown_amount(finder, traded, cells, place)
     }
   }
 
@@ -143,15 +124,12 @@ fn unknown_places(
           == any done in traded.unknown[..at] {
             done.group == cells
               and done.year == place.year
-              and belongs_to(
-                catalog, families, traded.query.allows_late, done.year, done.code, place.family,
-              )
+              and finder.belongs_to(done.year, done.code, place.family)
           }
       }
     }
 
-    family = series.family_of(catalog, families, traded.query.allows_late, row.year, row.code)
-      else continue
+    family = finder.family_of(row.year, row.code) else continue
     by_group.get_or_insert(row.group, Set()).add(Place { year: row.year, family })
   }
 
@@ -159,23 +137,14 @@ fn unknown_places(
 }
 
 // Returns the families that have a figure in any group.
-pub fn traded_families(
-  all: [Group],
-  catalog: Catalog,
-  families: Families,
-  traded: Trade,
-) -> Set<FamilyId> {
-  proved require are_groups_of(all, catalog, families, traded)
+pub fn traded_families(all: [Group], finder: FamilyFinder, traded: Trade) -> Set<FamilyId> {
+  proved require are_groups_of(all, finder, traded)
 
-  claim every family: FamilyId {
-    result.has(family) == has_figure(catalog, families, traded, family)
-  }
+  claim every family: FamilyId { result.has(family) == has_figure(finder, traded, family) }
 
   found = Set.of(all.flat_map(group => families_with_figures(group.columns)))
-  prove every family: FamilyId {
-    found.has(family) == has_figure(catalog, families, traded, family)
-  } by {
-    columns_have_the_figures(all, catalog, families, traded, family)
+  prove every family: FamilyId { found.has(family) == has_figure(finder, traded, family) } by {
+    columns_have_the_figures(all, finder, traded, family)
   }
 
   found
@@ -197,30 +166,21 @@ fn put_in_order(edit all: List<Group>) {
 
 // A group is the series of just its own figures, lists the families that it should, and knows where
 // its own amounts are unknown.
-spec fn is_right(group: Group, catalog: Catalog, families: Families, traded: Trade) -> Bool {
-  is_series_of(
-    group.columns,
-    catalog,
-    families,
-    traded.figures_in(group.cells),
-    traded.query.allows_late,
-  )
-    and lists_its_families(group, families, traded)
+spec fn is_right(group: Group, finder: FamilyFinder, traded: Trade) -> Bool {
+  is_series_of(group.columns, finder, traded.figures_in(group.cells))
+    and lists_its_families(group, finder, traded)
     and every place: Place {
-      group.unknown.has(place) == has_unknown_amount(catalog, families, traded, group.cells, place)
+      group.unknown.has(place) == has_unknown_amount(finder, traded, group.cells, place)
     }
 }
 
-pub spec fn has_figure(catalog: Catalog, families: Families, traded: Trade, family: Int) -> Bool {
-  any figure in traded.figures {
-    belongs_to(catalog, families, traded.query.allows_late, figure.year, figure.number, family)
-  }
+pub spec fn has_figure(finder: FamilyFinder, traded: Trade, family: Int) -> Bool {
+  any figure in traded.figures { finder.belongs_to(figure.year, figure.number, family) }
 }
 
 // Whether a row with an unknown amount belongs at a place in the group with these cells.
 spec fn has_unknown_amount(
-  catalog: Catalog,
-  families: Families,
+  finder: FamilyFinder,
   traded: Trade,
   cells: [Text],
   place: Place,
@@ -229,9 +189,7 @@ spec fn has_unknown_amount(
     is_unknown(traded.query, row.matched)
       and row.group == cells
       and value_of_digits(row.year, 10) == place.year
-      and belongs_to(
-        catalog, families, traded.query.allows_late, place.year, row.code, place.family,
-      )
+      and finder.belongs_to(place.year, row.code, place.family)
   }
 }
 
@@ -242,20 +200,20 @@ spec fn are_in_order(all: [Group]) -> Bool {
   }
 }
 
-spec fn has_every_figure(all: [Group], families: Families, figures: [Figure]) -> Bool {
+spec fn has_every_figure(all: [Group], finder: FamilyFinder, figures: [Figure]) -> Bool {
   every figure in figures {
-    if families.years.first <= figure.year <= families.years.last {
+    if finder.is_chosen(figure.year) {
       any group in all { group.cells == figure.group }
     }
   }
 }
 
 // For each family and year, the groups' rows add up to what all of the figures give.
-spec fn add_up(all: [Group], catalog: Catalog, families: Families, traded: Trade) -> Bool {
-  every year in families.years.first..=families.years.last {
+spec fn add_up(all: [Group], finder: FamilyFinder, traded: Trade) -> Bool {
+  every year in finder.families.years.first..=finder.families.years.last {
     every family: FamilyId {
-      all.sum(group => group.shown(family, year - families.years.first))
-        == share(catalog, families, traded.figures, traded.query.allows_late, year, family)
+      all.sum(group => group.shown(family, year - finder.families.years.first))
+        == share(finder, traded.figures, year, family)
     }
   }
 }
@@ -267,13 +225,13 @@ spec fn Group.shown(self, family: FamilyId, at: Int) -> Int {
 
 // A group lists each family that it has a figure for, in order and once each. With `--by` it lists
 // no others, and isn't empty.
-spec fn lists_its_families(group: Group, families: Families, traded: Trade) -> Bool {
+spec fn lists_its_families(group: Group, finder: FamilyFinder, traded: Trade) -> Bool {
   (every at in 1..group.listed.size { group.listed[at - 1] < group.listed[at] })
     and (traded.query.by.is_empty() or not group.listed.is_empty())
     and every family: FamilyId {
       group.listed.has(family)
         == if traded.query.by.is_empty() {
-          family < families.count
+          family < finder.families.count
         } else {
           any column in group.columns { column.by_family.has(family) }
         }

@@ -8,7 +8,6 @@ import ./mistake { BadFile, BadOptions, Mistake }
 import ./query { Query }
 import ./refusals { Request }
 import ./report
-import ./series
 import ./years { Year }
 
 // Finds the smallest groups of tariff codes whose trade can be compared across years.
@@ -74,17 +73,19 @@ fn series_output(tables: cli.File, trade_file: cli.File, options: SeriesOptions)
   }
 
   summed = options.value else "value"
-  query = Query.new(options.wanted, options.unwanted, summed, options.by, options.late)
+  query = Query.new(options.wanted, options.unwanted, summed, options.by)
   history = read_history(tables)
-  request = Request { query, from: options.from, to: options.to, is_csv: options.csv }
-  made =
-    refusals.checked_breakdown(history, request, trade_file.text(), io.read_text(trade_file.path()))
-  late_count = if options.late {
-    series.late_count(history.catalog, made.families, made.traded.figures)
-  } else {
-    0
+  request = Request {
+    query,
+    from: options.from,
+    to: options.to,
+    allows_late: options.late,
+    is_csv: options.csv,
   }
 
+  made =
+    refusals.checked_breakdown(history, request, trade_file.text(), io.read_text(trade_file.path()))
+  late_count = made.finder.late_count(made.traded.figures)
   text = if options.csv {
     report.series_csv(history, made)
   } else {

@@ -3,12 +3,7 @@ import unicode
 import ./mistake { BadOptions }
 
 // Its columns are named as column_name gives them.
-pub data Query {
-  conditions: List<Condition> = [],
-  summed: Text = "value",
-  by: List<Text> = [],
-  allows_late: Bool = false,  // whether a figure may come in the year after its code's last
-}
+pub data Query { conditions: List<Condition> = [], summed: Text = "value", by: List<Text> = [] }
 
 pub data Condition { kind: Kind, column: Text, text: Text, written: Text }
 
@@ -34,7 +29,6 @@ pub fn Query.new(
   unwanted: [Text] = [],
   value: Str = "value",
   by: [Text] = [],
-  allows_late: Bool = false,
 ) -> Query {
   conditions = wanted.map(written => Condition.parse(:wanted, written))
     + unwanted.map(written => Condition.parse(:unwanted, written))
@@ -52,7 +46,7 @@ pub fn Query.new(
     if names[..at].has(name) { fail BadOptions { message: "--by names `{name}` twice" } }
   }
 
-  Query { conditions, summed, by: names, allows_late }
+  Query { conditions, summed, by: names }
 }
 
 fn Condition.parse(kind: Kind, written: Str) -> Condition {

@@ -1,12 +1,11 @@
 // Refuses a series that can't be made, or that would mislead.
 import ./breakdown { Breakdown, Group, are_groups_of, has_figure }
-import ./catalog { Catalog }
-import ./families { Families, FamilyId, family_name }
+import ./families { FamilyId, family_name }
+import ./finder { FamilyFinder }
 import ./history { History }
 import ./mistake { BadFile, BadOptions, Mistake }
 import ./query { Query, is_cut }
 import ./report
-import ./series { belongs_to, has_unknown_code }
 import ./trade { Figure, Trade }
 import ./years { Span, Year }
 
@@ -15,52 +14,45 @@ pub data Request {
   query: Query = Query {},
   from: Year? = none,
   to: Year? = none,
+  allows_late: Bool = false,
   is_csv: Bool = false,
 }
 
 // Makes a series from the text of a file of trade figures. Each step may refuse it, so this is the
 // order of the refusals. Only the options themselves and the tables come earlier.
 pub fn checked_breakdown(history: History, request: Request, name: Str, text: Str) -> Breakdown {
-  claim if succeeds {
-    result.families.are_of(history)
-      and are_groups_of(result.groups, history.catalog, result.families, result.traded)
-  }
+  from history
 
+  claim if succeeds { result.is_from(history) }
   claim if succeeds {
-    not has_unknown_code(
-      history.catalog, result.families, result.traded.figures, result.traded.query.allows_late,
-    )
+    not result.finder.refuses_any(result.traded.figures)
       and result.traded.near_miss is none
-      and not has_partial_family(history.catalog, result.families, result.traded)
+      and not has_partial_family(result.finder, result.traded)
   }
 
   // Once the years are chosen, a run is refused for just these reasons, and its codes come first.
-  claim every breakdown.groups(catalog, families, traded) returned _ {
-    (fails BadFile) == has_unknown_code(catalog, families, traded.figures, traded.query.allows_late)
+  claim every breakdown.groups(finder, traded) returned _ {
+    (fails BadFile) == finder.refuses_any(traded.figures)
       and if not (fails BadFile) {
         fails
           == (traded.near_miss is not none
-            or has_partial_family(catalog, families, traded)
+            or has_partial_family(finder, traded)
             or check_csv_headings failed _)
       }
   }
 
-  catalog = history.catalog
   traded = trade.parse(text, request.query) catch Mistake(mistake) {
     fail BadFile { name, mistakes: [mistake] }
   }
 
-  years = choose_years(request.from, request.to, traded.years, catalog.years)
-  families = Families.of(history, years)
-  groups = breakdown.groups(catalog, families, traded) else fail BadFile {
-    name,
-    mistakes: unknown_codes(catalog, families, traded.figures, traded.query.allows_late),
-  }
-
+  years = choose_years(request.from, request.to, traded.years, history.catalog.years)
+  finder = FamilyFinder.new(history, years, request.allows_late)
+  groups = breakdown.groups(finder, traded)
+    else fail BadFile { name, mistakes: unknown_codes(finder, traded.figures) }
   check_spellings(traded)
-  check_families_are_whole(groups, catalog, families, traded)
+  check_families_are_whole(groups, finder, traded)
   if request.is_csv { check_csv_headings(traded.query, years) }
-  Breakdown { families, traded, groups }
+  Breakdown { finder, traded, groups }
 }
 
 // An end that the options leave out comes from `usual`. The tables are for the `covered` years.
@@ -82,38 +74,29 @@ pub fn choose_years(from: Year?, to: Year?, usual: Span, covered: Span) -> Span 
 }
 
 // Returns a mistake for each number that's refused, at its first refused figure and in their order.
-fn unknown_codes(
-  catalog: Catalog,
-  families: Families,
-  figures: [Figure],
-  allows_late: Bool,
-) -> List<Mistake> {
-  proved require families.codes == catalog.codes
-
-  claim result.is_empty() == not has_unknown_code(catalog, families, figures, allows_late)
+fn unknown_codes(finder: FamilyFinder, figures: [Figure]) -> List<Mistake> {
+  claim result.is_empty() == not finder.refuses_any(figures)
 
   var mistakes = List<Mistake>(), reported = Set<Text>()
   for figure in figures {
     invariant mistakes.size == reported.size
 
-    if not families.years.has(figure.year) { continue }
-    home = series.family_of(catalog, families, allows_late, figure.year, figure.number)
-    if home is none and reported.add(figure.number) {
-      mistakes.push(refusal(catalog, families, figure, allows_late))
-    }
+    if not finder.families.years.has(figure.year) { continue }
+    home = finder.family_of(figure.year, figure.number)
+    if home is none and reported.add(figure.number) { mistakes.push(refusal(finder, figure)) }
   }
 
   mistakes
 }
 
 // Says why a figure in a chosen year has no family.
-fn refusal(catalog: Catalog, families: Families, figure: Figure, allows_late: Bool) -> Mistake {
+fn refusal(finder: FamilyFinder, figure: Figure) -> Mistake {
   var message = "the tables have no code {figure.number} in {figure.year}"
 
   // A code that ended before the chosen years has no family, and a late figure can't add one.
-  if allows_late and catalog.find_closed(figure.number, figure.year) is not none {
+  if finder.allows_late and finder.catalog.find_closed(figure.number, figure.year) is not none {
     message.add(
-      ", and the one that closed has no family in {families.years}: set --from {figure.year - 1}"
+      ", and the one that closed has no family in {finder.families.years}: set --from {figure.year - 1}"
     )
   }
 
@@ -128,50 +111,49 @@ fn check_spellings(traded: Trade) {
   }
 }
 
-fn check_families_are_whole(all: [Group], catalog: Catalog, families: Families, traded: Trade) {
-  proved require families.codes == catalog.codes
-  proved require are_groups_of(all, catalog, families, traded)
+fn check_families_are_whole(all: [Group], finder: FamilyFinder, traded: Trade) {
+  proved require are_groups_of(all, finder, traded)
 
-  claim fails == has_partial_family(catalog, families, traded)
+  claim fails == has_partial_family(finder, traded)
 
   if traded.cut.is_empty() { return }
-  with_figures = breakdown.traded_families(all, catalog, families, traded)
-  numbers = numbers_in(catalog, families, with_figures)
+  with_figures = breakdown.traded_families(all, finder, traded)
+  numbers = numbers_in(finder, with_figures)
   for row in traded.cut {
     // This only saves looking up the family, which takes much longer.
     if not numbers.has(row.code) { continue }
-    family = series.family_of(catalog, families, traded.query.allows_late, row.year, row.code)
-      else continue
+    family = finder.family_of(row.year, row.code) else continue
     if with_figures.has(family) {
       fail BadOptions {
-        message: "the conditions on `code` keep only part of {family_name(family)} for {families.years}: they leave out {row.code} in {row.year}",
+        message: "the conditions on `code` keep only part of {family_name(family)} for {finder.families.years}: they leave out {row.code} in {row.year}",
       }
     }
   }
 }
 
-fn numbers_in(catalog: Catalog, families: Families, chosen: Set<FamilyId>) -> Set<Text> {
-  proved require families.codes == catalog.codes
-
-  claim every id, code in catalog.codes {
-    if families.of_code[id] is some(family) and chosen.has(family) { result.has(code.number) }
+fn numbers_in(finder: FamilyFinder, chosen: Set<FamilyId>) -> Set<Text> {
+  claim every id, code in finder.catalog.codes {
+    if finder.families.of_code[id] is some(family) and chosen.has(family) {
+      result.has(code.number)
+    }
   }
 
   var numbers = Set<Text>()
-  for id, code in catalog.codes {
-    if families.of_code[id] is some(family) and chosen.has(family) { numbers.add(code.number) }
+  for id, code in finder.catalog.codes {
+    if finder.families.of_code[id] is some(family) and chosen.has(family) {
+      numbers.add(code.number)
+    }
   }
 
   numbers
 }
 
 // Whether some family has both a figure and a row that only the conditions on `code` leave out.
-spec fn has_partial_family(catalog: Catalog, families: Families, traded: Trade) -> Bool {
+spec fn has_partial_family(finder: FamilyFinder, traded: Trade) -> Bool {
   any family: FamilyId {
-    has_figure(catalog, families, traded, family) and any row in traded.rows {
+    has_figure(finder, traded, family) and any row in traded.rows {
       year = value_of_digits(row.year, 10)
-      is_cut(traded.query.conditions, row.matched)
-        and belongs_to(catalog, families, traded.query.allows_late, year, row.code, family)
+      is_cut(traded.query.conditions, row.matched) and finder.belongs_to(year, row.code, family)
     }
   }
 }

@@ -2,7 +2,7 @@
 import big { Integer }
 import csv
 import unicode
-import ./breakdown { Breakdown, Group, Place, are_groups_of }
+import ./breakdown { Breakdown, Group, Place }
 import ./catalog { Catalog, CodeId }
 import ./causes { Cause, Explanation }
 import ./families { Families, FamilyId, family_name }
@@ -44,10 +44,10 @@ pub fn groupings(history: History, families: Families) -> Text {
 // A table with a row for each of a group's families, a row for its total and a column for each
 // year, and then the groupings.
 pub fn series_table(history: History, take made: Breakdown) -> Text {
-  proved require made.families.are_of(history)
-  proved require are_groups_of(made.groups, history.catalog, made.families, made.traded)
+  proved require made.is_from(history)
 
-  Breakdown { families, traded, groups } = take made
+  Breakdown { finder, traded, groups } = take made
+  families = finder.families
   explanations = causes.explain(history, families)
   var rows = List<List<Text>>()
   rows.push(headings(traded.query, families.years))
@@ -75,10 +75,10 @@ pub fn series_table(history: History, take made: Breakdown) -> Text {
 // A row for each of a group's families, with its codes and changes. There are no rows of totals, so
 // that summing a column doesn't count the trade twice.
 pub fn series_csv(history: History, take made: Breakdown) -> Text {
-  proved require made.families.are_of(history)
-  proved require are_groups_of(made.groups, history.catalog, made.families, made.traded)
+  proved require made.is_from(history)
 
-  Breakdown { families, traded, groups } = take made
+  Breakdown { finder, traded, groups } = take made
+  families = finder.families
   explanations = causes.explain(history, families)
   descriptions = explanations.map(explanation => codes_and_changes(history.catalog, explanation))
   var writer = csv.Writer.for_programs(',', line_ending: :lf)

@@ -5,7 +5,6 @@ import ./old_reader { FullLink, OldReader }
 import ./query { Query }
 import ./refusals { Request }
 import ./samples
-import ./series
 import ./tables as table_syntax
 import ./years { Span }
 
@@ -50,10 +49,18 @@ fn random_late_sales(seed: u64, tables: Str) -> List<Sale> {
   sales
 }
 
-fn breakdown_of(read: History, span: Span, extract: Str, query: Query = Query {}) -> Breakdown {
+fn breakdown_of(
+  read: History,
+  span: Span,
+  extract: Str,
+  query: Query = Query {},
+  allows_late: Bool = false,
+) -> Breakdown {
+  from read
+
   refusals.checked_breakdown(
     read,
-    Request { query, from: span.first, to: span.last },
+    Request { query, from: span.first, to: span.last, allows_late },
     "extract",
     extract,
   )
@@ -209,7 +216,7 @@ fn extract_of(rows: [Tagged], choices: [Choice]) -> Text {
   "year,c0,c1,c2,code,kg\n{lines.join("\n")}"
 }
 
-fn query_of(choices: [Choice], by: [Size], allows_late: Bool, has_unknown: Bool) -> Query {
+fn query_of(choices: [Choice], by: [Size], has_unknown: Bool) -> Query {
   empty: List<Text> = if has_unknown { ["kg="] } else { [] }
   Query.new(
     choices.filter(choice => choice.is_wanted).map(choice => "c{choice.column}={choice.tag}"),
@@ -217,7 +224,6 @@ fn query_of(choices: [Choice], by: [Size], allows_late: Bool, has_unknown: Bool)
       + empty,
     "kg",
     by.map(column => "c{column}"),
-    allows_late,
   )
 }
 
@@ -272,7 +278,7 @@ fn check_extract(seed: u64, tables: Str, all_sales: [Sale], span: Span, allows_l
     Choice { is_wanted: rng.below(3) > 0, column, tag: tags[rng.below(3 + 2 * column)] }
   })
 
-  query = query_of(choices, by, allows_late, all_sales.any(sale => not sale.is_known))
+  query = query_of(choices, by, all_sales.any(sale => not sale.is_known))
   kept = rows.filter(row => row.sale.is_known and is_kept_by_hand(row, choices))
   has_slip = choices.any(choice => rows.all(row => row.tags[choice.column] != choice.tag))
   if has_slip or kept.is_empty() {
@@ -290,12 +296,15 @@ fn check_extract(seed: u64, tables: Str, all_sales: [Sale], span: Span, allows_l
   late =
     kept.filter(row => span.has(row.sale.year) and not was_in_force(row.sale.code, row.sale.year))
   if late.any(row => not allows_late or row.sale.year == span.first) {
-    expect breakdown_of(read, span, extract_of(rows, choices), query) fails BadFile { .. }
+    expect breakdown_of(read, span, extract_of(rows, choices), query, allows_late) fails BadFile {
+      ..,
+    }
+
     return
   }
 
-  made = breakdown_of(read, span, extract_of(rows, choices), query)
-  expect series.late_count(read.catalog, grouped, traded.figures) == late.size
+  made = breakdown_of(read, span, extract_of(rows, choices), query, allows_late)
+  expect made.finder.late_count(traded.figures) == late.size
   members = causes.explain(read, grouped).map(members_text)
   all_codes = members.flat_map(codes => codes.words().list())
 
@@ -372,19 +381,19 @@ test "conditions on `code` give all of a family's trade, or none" (seed: u64, fi
   wanted = if is_wanted { on_code + ["code=9"] } else { [] }
   unwanted = if is_wanted { ["flow=out"] } else { on_code + ["flow=out"] }
   by: List<Text> = if rng.below(2) == 0 { ["c0"] } else { [] }
-  query = Query.new(wanted, unwanted, "value", by, allows_late)
+  query = Query.new(wanted, unwanted, "value", by)
   traded_families = kept.filter_map(sale => family_by_hand(sale, members, span, allows_late))
   for sale in cut {
     family = family_by_hand(sale, members, span, allows_late) else continue
     if not traded_families.has(family) { continue }
     message = "the conditions on `code` keep only part of F{family + 1} for {span}: they leave out {sale.number} in {sale.year}"
-    expect breakdown_of(read, span, extract, query) fails BadOptions { message }
+    expect breakdown_of(read, span, extract, query, allows_late) fails BadOptions { message }
     return
   }
 
   // A family with a figure then has the amounts that it has with no condition on `code`.
   whole = (kept + cut).filter(sale => family_by_hand(sale, members, span, allows_late) is not none)
-  rows = csv.rows(series_csv(read, breakdown_of(read, span, extract, query)), ',')
+  rows = csv.rows(series_csv(read, breakdown_of(read, span, extract, query, allows_late)), ',')
   for family in traded_families {
     codes = members[family].words().list()
     for year in span.first..=span.last {

@@ -12,8 +12,10 @@ fn series_of(rows: Str, years: Span = Span { first: 2020, last: 2022 }) -> List<
   request = Request { from: years.first, to: years.last }
   made = refusals.checked_breakdown(history.read(split_and_reuse), request, "extract", text)
   made.groups[0].columns.map(column => {
-    amounts =
-      List.filled_by(made.families.count, id => column.by_family.get(id) else Integer.from_int(0))
+    amounts = List.filled_by(
+      made.finder.families.count,
+      id => column.by_family.get(id) else Integer.from_int(0),
+    )
     "{amounts} = {column.total}"
   })
 }

@@ -1,35 +1,32 @@
 // Why the groups add up to the whole.
 part of breakdown
 
-proof fn groups_add_up(all: [Group], catalog: Catalog, families: Families, traded: Trade) {
-  require every group in all { is_right(group, catalog, families, traded) }
-  require are_in_order(all) and has_every_figure(all, families, traded.figures)
+proof fn groups_add_up(all: [Group], finder: FamilyFinder, traded: Trade) {
+  require every group in all { is_right(group, finder, traded) }
+  require are_in_order(all) and has_every_figure(all, finder, traded.figures)
 
-  claim add_up(all, catalog, families, traded)
+  claim add_up(all, finder, traded)
 
-  spec allows_late = traded.query.allows_late
-  prove every year in families.years.first..=families.years.last {
+  prove every year in finder.families.years.first..=finder.families.years.last {
     every family: FamilyId {
-      all.sum(group => group.shown(family, year - families.years.first))
-        == share(catalog, families, traded.figures, allows_late, year, family)
+      all.sum(group => group.shown(family, year - finder.families.years.first))
+        == share(finder, traded.figures, year, family)
     }
   } by {
     prove every group in all {
-      group.shown(family, year - families.years.first)
-        == share(catalog, families, traded.figures_in(group.cells), allows_late, year, family)
+      group.shown(family, year - finder.families.years.first)
+        == share(finder, traded.figures_in(group.cells), year, family)
     } by {
-      row_is_its_share(group, catalog, families, traded, year, family)
+      row_is_its_share(group, finder, traded, year, family)
     }
 
-    shares_add_up(all, catalog, families, traded.figures, allows_late, year, family)
+    shares_add_up(all, finder, traded.figures, year, family)
     sum_same(
       all,
-      group => group.shown(family, year - families.years.first),
+      group => group.shown(family, year - finder.families.years.first),
       group => share(
-        catalog,
-        families,
+        finder,
         traded.figures.filter(figure => figure.group == group.cells),
-        allows_late,
         year,
         family,
       ),
@@ -39,51 +36,28 @@ proof fn groups_add_up(all: [Group], catalog: Catalog, families: Families, trade
 
 proof fn shares_add_up(
   all: [Group],
-  catalog: Catalog,
-  families: Families,
+  finder: FamilyFinder,
   figures: [Figure],
-  allows_late: Bool,
   year: Int,
   family: Int,
 ) {
-  require families.years.first <= year <= families.years.last
-  require are_in_order(all) and has_every_figure(all, families, figures)
+  require finder.is_chosen(year)
+  require are_in_order(all) and has_every_figure(all, finder, figures)
 
   claim all.sum(
-    group => share(
-      catalog,
-      families,
-      figures.filter(figure => figure.group == group.cells),
-      allows_late,
-      year,
-      family,
-    )
-  ) == share(catalog, families, figures, allows_late, year, family)
+    group => share(finder, figures.filter(figure => figure.group == group.cells), year, family)
+  ) == share(finder, figures, year, family)
 
   if figures.last() is some(last) {
     spec rest = figures[..figures.size - 1]
-    spec units = share(catalog, families, [last], allows_late, year, family)
-    shares_add_up(all, catalog, families, rest, allows_late, year, family)
+    spec units = share(finder, [last], year, family)
+    shares_add_up(all, finder, rest, year, family)
     only_one_grows(
       all,
       last.group,
       units,
-      group => share(
-        catalog,
-        families,
-        rest.filter(figure => figure.group == group.cells),
-        allows_late,
-        year,
-        family,
-      ),
-      group => share(
-        catalog,
-        families,
-        figures.filter(figure => figure.group == group.cells),
-        allows_late,
-        year,
-        family,
-      ),
+      group => share(finder, rest.filter(figure => figure.group == group.cells), year, family),
+      group => share(finder, figures.filter(figure => figure.group == group.cells), year, family),
     )
   }
 }
@@ -111,70 +85,53 @@ proof fn only_one_grows(
 
 proof fn row_is_its_share(
   group: Group,
-  catalog: Catalog,
-  families: Families,
+  finder: FamilyFinder,
   traded: Trade,
   year: Int,
   family: FamilyId,
 ) {
-  require is_right(group, catalog, families, traded)
-  require families.years.first <= year <= families.years.last
+  require is_right(group, finder, traded)
+  require finder.is_chosen(year)
 
-  claim group.shown(family, year - families.years.first) == share(
-    catalog,
-    families,
-    traded.figures_in(group.cells),
-    traded.query.allows_late,
-    year,
-    family,
-  )
+  claim group.shown(family, year - finder.families.years.first)
+    == share(finder, traded.figures_in(group.cells), year, family)
 
-  spec column = group.columns[year - families.years.first]
+  spec column = group.columns[year - finder.families.years.first]
   prove column.year == year
 }
 
-proof fn figures_have_a_family(
-  columns: [Column],
-  catalog: Catalog,
-  families: Families,
-  figures: [Figure],
-  allows_late: Bool,
-) {
-  require is_series_of(columns, catalog, families, figures, allows_late)
+proof fn figures_have_a_family(columns: [Column], finder: FamilyFinder, figures: [Figure]) {
+  require is_series_of(columns, finder, figures)
 
   claim every figure in figures {
-    if families.years.has(figure.year) {
+    if finder.families.years.has(figure.year) {
       any family: FamilyId {
         any column in columns { column.by_family.has(family) }
       }
     }
   } by {
-    spec column = columns[figure.year - families.years.first]
+    spec column = columns[figure.year - finder.families.years.first]
     prove column.has_figures()
   }
 }
 
 proof fn columns_have_the_figures(
   all: [Group],
-  catalog: Catalog,
-  families: Families,
+  finder: FamilyFinder,
   traded: Trade,
   family: FamilyId,
 ) {
-  require every group in all { is_right(group, catalog, families, traded) }
-  require has_every_figure(all, families, traded.figures)
+  require every group in all { is_right(group, finder, traded) }
+  require has_every_figure(all, finder, traded.figures)
 
-  claim has_figure(catalog, families, traded, family) == any group in all {
+  claim has_figure(finder, traded, family) == any group in all {
     any column in group.columns { column.by_family.has(family) }
   }
 
   prove every figure in traded.figures {
     every group in all {
-      if group.cells == figure.group
-          and belongs_to(
-            catalog, families, traded.query.allows_late, figure.year, figure.number, family,
-          ) {
-        group.columns[figure.year - families.years.first].by_family.has(family)
+      if group.cells == figure.group and finder.belongs_to(figure.year, figure.number, family) {
+        group.columns[figure.year - finder.families.years.first].by_family.has(family)
       }
     }
   }
