@@ -19,8 +19,67 @@ fn with_tool(scene: fn()) {
 
 fn printed(text: Str) -> CommandResult { CommandResult { stdout: "{text}\n" } }
 
-fn stopped(exit_code: u8, message: Str) -> CommandResult {
-  CommandResult { exit_code, stderr: "code-families: {message}\n" }
+// A run that gives no result, and a line on standard error for each message.
+fn stopped(exit_code: u8, messages: Str) -> CommandResult {
+  lines = messages.lines().map(message => "code-families: {message}\n")
+  CommandResult { exit_code, stderr: lines.join("") }
+}
+
+// 4407 splits, 8521 merges and is later reused, and 9101 closes with no link.
+const usual_tables = """
+  year 2020
+  open 0901 4407 8517 8521 9101
+  year 2021
+  close 4407 8521 9101
+  open 4408 4409
+  4407 -> 4408 4409
+  8521 -> 8517
+  year 2022
+  open 8521
+  """
+
+const usual_families = """
+  5 families for 2020-2022
+  F1: 0901(2020-2022)
+  F2: 4407(2020) 4408(2021-2022) 4409(2021-2022)
+    2021 split, line 6: 4407 -> 4408 4409
+  F3: 8517(2020-2022) 8521(2020)
+    2021 merger, line 7: 8521 -> 8517
+  F4: 8521(2022)
+  F5: 9101(2020)
+  """
+
+const families_to_2021 = """
+  4 families for 2020-2021
+  F1: 0901(2020-2022)
+  F2: 4407(2020) 4408(2021-2022) 4409(2021-2022)
+    2021 split, line 6: 4407 -> 4408 4409
+  F3: 8517(2020-2022) 8521(2020)
+    2021 merger, line 7: 8521 -> 8517
+  F4: 9101(2020)
+  """
+
+// The last two cells of F2's and F3's rows in CSV.
+const split_cells =
+  `4407(2020) 4408(2021-2022) 4409(2021-2022),"2021 split, line 6: 4407 -> 4408 4409"`
+
+const merger_cells = `8517(2020-2022) 8521(2020),"2021 merger, line 7: 8521 -> 8517"`
+
+// Just the first two of the usual families.
+const short_tables = """
+  year 2020
+  open 0901 4407
+  year 2021
+  close 4407
+  open 4408 4409
+  4407 -> 4408 4409
+  year 2022
+  """
+
+fn run_series(figures: Str, options: Str = "", tables: Str = usual_tables) -> CommandResult {
+  write_file("changes", tables)
+  write_file("extract", figures)
+  run_command("series changes extract {options}")
 }
 
 test "compare counts what the readers agree on, and links lists it" with scenarios {
@@ -140,12 +199,12 @@ test "trade that belongs to no family is refused, and never dropped" with scenar
     write_file("fax", "year,code,value\n2020,851721,5\n2022,851721,5")
     expect run_command("series tables fax")
       == stopped(1, "fax:3: the tables have no code 851721 in 2022")
-    write_file("late", "year,code,value\n2023,090111,5\n9999,090111,5")
-    expect run_command("series tables late") == stopped(
+    write_file("far", "year,code,value\n2023,090111,5\n9999,090111,5")
+    expect run_command("series tables far") == stopped(
       2,
       "can't compare 2023-9999, since the tables cover 2020-2023: set --from and --to",
     )
-    expect run_command("series tables late --to 2023").stdout.contains("total      5\n")
+    expect run_command("series tables far --to 2023").stdout.contains("total      5\n")
   })
 }
 
@@ -233,28 +292,6 @@ test "options that make no sense are refused before any file is read" with scena
   })
 }
 
-const small_tables = """
-  year 2020
-  open 0901 4407 8517 8521
-  year 2021
-  close 4407 8521
-  open 4408 4409
-  4407 -> 4408 4409
-  8521 -> 8517
-  year 2022
-  open 8521
-  """
-
-const small_families = """
-  4 families for 2020-2022
-  F1: 0901(2020-2022)
-  F2: 4407(2020) 4408(2021-2022) 4409(2021-2022)
-    2021 split, line 6: 4407 -> 4408 4409
-  F3: 8517(2020-2022) 8521(2020)
-    2021 merger, line 7: 8521 -> 8517
-  F4: 8521(2022)
-  """
-
 const flows = """
   year,flow,partner,code,value
   2020,import,DE,4407,100
@@ -268,12 +305,6 @@ const flows = """
   2022,import,CN,8521,20
   2022,import,DE,0901,-2
   """
-
-fn run_series(figures: Str, options: Str) -> CommandResult {
-  write_file("small", small_tables)
-  write_file("extract", figures)
-  run_command("series small extract {options}")
-}
 
 test "rows that are left out reach no total, but count toward the years" with scenarios {
   extract = """
@@ -297,9 +328,10 @@ test "rows that are left out reach no total, but count toward the years" with sc
         F2       150    60     -
         F3         0     9     -
         F4         -     -     -
+        F5         0     -     -
         total    150    69     -
 
-        {small_families}
+        {usual_families}
         """)
   })
 }
@@ -330,7 +362,7 @@ test "each group lists the families that it has a figure for, and its total" wit
       import  F4          -      -  20.0
       import  total   157.5  114.0  18.0
 
-      {small_families}
+      {usual_families}
       """)
   })
 }
@@ -351,10 +383,10 @@ test "CSV has the groups in order, and none whose figures are all in other years
   with_tool(() => {
     expect run_series(extract, "--by partner --by FLOW --to 2021 --csv") == printed("""
       partner,flow,family,2020,2021,codes,changes
-      ,export,F3,6.00,,8517(2020-2022) 8521(2020),"2021 merger, line 7: 8521 -> 8517"
-      DE,export,F3,,5.00,8517(2020-2022) 8521(2020),"2021 merger, line 7: 8521 -> 8517"
+      ,export,F3,6.00,,{merger_cells}
+      DE,export,F3,,5.00,{merger_cells}
       DE,import,F1,1.00,2.00,0901(2020-2022),
-      "Korea, Rep.",import,F2,10.00,12.00,4407(2020) 4408(2021-2022) 4409(2021-2022),"2021 split, line 6: 4407 -> 4408 4409"
+      "Korea, Rep.",import,F2,10.00,12.00,{split_cells}
       de,import,F1,,30.00,0901(2020-2022),
       """)
   })
@@ -380,12 +412,7 @@ test "the options work together, and an empty cell is a group too" with scenario
       Åland    F3         -  4.00
       Åland    total      -  4.00
 
-      3 families for 2020-2021
-      F1: 0901(2020-2022)
-      F2: 4407(2020) 4408(2021-2022) 4409(2021-2022)
-        2021 split, line 6: 4407 -> 4408 4409
-      F3: 8517(2020-2022) 8521(2020)
-        2021 merger, line 7: 8521 -> 8517
+      {families_to_2021}
       """)
   })
 }
@@ -428,28 +455,6 @@ test "the help offers to repeat every option that takes a NAME, but --value" wit
   })
 }
 
-// 4407 splits, 8521 merges and 9101 closes with no link.
-const closing_tables = """
-  year 2020
-  open 0901 4407 8517 8521 9101
-  year 2021
-  close 4407 8521 9101
-  open 4408 4409
-  4407 -> 4408 4409
-  8521 -> 8517
-  year 2022
-  """
-
-const closing_families = """
-  4 families for 2020-2022
-  F1: 0901(2020-2022)
-  F2: 4407(2020) 4408(2021-2022) 4409(2021-2022)
-    2021 split, line 6: 4407 -> 4408 4409
-  F3: 8517(2020-2022) 8521(2020)
-    2021 merger, line 7: 8521 -> 8517
-  F4: 9101(2020)
-  """
-
 const stragglers = """
   year,code,value
   2020,0901,10
@@ -465,36 +470,31 @@ const stragglers = """
   2022,8517,33
   """
 
-fn run_late(figures: Str, options: Str = "", tables: Str = closing_tables) -> CommandResult {
-  write_file("closing", tables)
-  write_file("extract", figures)
-  run_command("series closing extract --late {options}")
-}
-
 fn counted(count: Str, text: Str) -> CommandResult {
   CommandResult { ..printed(text), stderr: "code-families: counted {count}\n" }
 }
 
 test "--late counts a figure in its own year, in the family of the closed code" with scenarios {
   with_tool(() => {
-    expect run_late(stragglers) == counted(
+    expect run_series(stragglers, "--late") == counted(
       "3 late figures",
       """
         family   2020   2021   2022
         F1       10.0    0.0    0.0
         F2      100.0  108.0   70.0
         F3        7.0   31.0   33.0
-        F4        0.0      -      -
+        F4          -      -    0.0
+        F5        0.0      -      -
         total   117.0  139.0  103.0
 
-        {closing_families}
+        {usual_families}
         """,
     )
-    expect run_command("families closing") == printed(closing_families)
-    expect run_command("series closing extract") == refused_rows([
-      "7: the tables have no code 4407 in 2021",
-      "9: the tables have no code 8521 in 2021",
-    ])
+    expect run_command("families changes") == printed(usual_families)
+    expect run_series(stragglers) == stopped(1, """
+      extract:7: the tables have no code 4407 in 2021
+      extract:9: the tables have no code 8521 in 2021
+      """)
   })
 }
 
@@ -502,17 +502,18 @@ test "a late figure fills a cell that would be blank, even with 0" with scenario
   amount = each(2, 0)
   with_tool(() => {
     extract = "year,code,value\n2020,9101,8\n2021,9101,{amount}\n2022,0901,4"
-    expect run_late(extract) == counted(
+    expect run_series(extract, "--late") == counted(
       "1 late figure",
       """
         family  2020  2021  2022
         F1         0     0     4
         F2         0     0     0
         F3         0     0     0
-        F4         8     {amount}     -
+        F4         -     -     0
+        F5         8     {amount}     -
         total      8     {amount}     4
 
-        {closing_families}
+        {usual_families}
         """,
     )
   })
@@ -531,16 +532,16 @@ test "a late figure is counted in its own group, and only if its row is kept" wi
     2022,CN,0901,4
     """
   with_tool(() => {
-    options = "--by partner --without partner=World --csv"
-    expect run_late(extract, options) == counted(
+    options = "--late --by partner --without partner=World --csv"
+    expect run_series(extract, options) == counted(
       "2 late figures",
       """
         partner,family,2020,2021,2022,codes,changes
         CN,F1,0,0,4,0901(2020-2022),
-        CN,F2,0,3,0,4407(2020) 4408(2021-2022) 4409(2021-2022),"2021 split, line 6: 4407 -> 4408 4409"
-        CN,F4,8,2,,9101(2020),
-        DE,F2,100,90,,4407(2020) 4408(2021-2022) 4409(2021-2022),"2021 split, line 6: 4407 -> 4408 4409"
-        DE,F4,5,,,9101(2020),
+        CN,F2,0,3,0,{split_cells}
+        CN,F5,8,2,,9101(2020),
+        DE,F2,100,90,,{split_cells}
+        DE,F5,5,,,9101(2020),
         """,
     )
   })
@@ -548,7 +549,7 @@ test "a late figure is counted in its own group, and only if its row is kept" wi
 
 test "a figure outside the chosen years is never late" with scenarios {
   with_tool(() => {
-    expect run_late(stragglers, "--to 2020 --csv") == printed("""
+    expect run_series(stragglers, "--late --to 2020 --csv") == printed("""
       family,2020,codes,changes
       F1,10.0,0901(2020-2022),
       F2,100.0,4407(2020),
@@ -566,7 +567,7 @@ test "--late refuses a figure that's two years late, early or under no code" wit
     ("2021,4407,1\n2021,7777,1", "extract:4: the tables have no code 7777 in 2021"),
   )
   with_tool(() => {
-    expect run_late("year,code,value\n2020,4407,100\n{rows}") == stopped(1, message)
+    expect run_series("year,code,value\n2020,4407,100\n{rows}", "--late") == stopped(1, message)
   })
 }
 
@@ -574,11 +575,11 @@ test "a late figure in the first chosen year has no family, and is refused" with
   number = each("4407", "8521", "9101")
   extract = "year,flow,code,value\n2021,in,{number},2\n2022,in,0901,4"
   with_tool(() => {
-    expect run_late(extract, each("", "--from 2021", "--by flow --csv")) == stopped(
+    expect run_series(extract, "--late {each("", "--from 2021", "--by flow --csv")}") == stopped(
       1,
       "extract:2: the tables have no code {number} in 2021, and the one that closed has no family in 2021-2022: set --from 2020",
     )
-    expect run_late(extract, "--from 2020").stdout.contains("total      -     2     4\n")
+    expect run_series(extract, "--late --from 2020").stdout.contains("total      -     2     4\n")
   })
 }
 
@@ -586,12 +587,12 @@ test "a number that its table closes and opens again isn't late" with scenarios 
   reuse = "year 2020\nopen 1\nyear 2021\nclose 1\nopen 1 2"
   extract = "year,code,value\n2020,1,5\n2021,1,70"
   with_tool(() => {
-    expect run_late(extract, "--csv", "{reuse}\n1 -> 2") == printed("""
+    expect run_series(extract, "--late --csv", "{reuse}\n1 -> 2") == printed("""
       family,2020,2021,codes,changes
       F1,5,0,1(2020) 2(2021),"2021 renumbering, line 6: 1 -> 2"
       F2,,70,1(2021),
       """)
-    expect run_late(extract, "--csv", "{reuse}\n1 -> 1 2") == printed("""
+    expect run_series(extract, "--late --csv", "{reuse}\n1 -> 1 2") == printed("""
       family,2020,2021,codes,changes
       F1,5,70,1(2020) 1(2021) 2(2021),"2021 split, line 6: 1 -> 1 2"
       """)
@@ -602,30 +603,10 @@ test "late rows are counted one by one, in plain digits, whichever column is sum
     with scenarios {
   extract = "year,code,kg\n2020,0901,1\n{"2021,9101,0.5\n2021,9101,-0.25\n".repeat(600)}"
   with_tool(() => {
-    ran = run_late(extract, "--value kg --csv")
+    ran = run_series(extract, "--late --value kg --csv")
     expect ran.stdout.ends_with("\nF4,0.00,150.00,9101(2020),\n")
     expect ran.exit_code == 0 and ran.stderr == "code-families: counted 1200 late figures\n"
   })
-}
-
-const split_tables = """
-  year 2020
-  open 0901 4407 8517
-  year 2021
-  close 4407
-  open 4408 4409
-  4407 -> 4408 4409
-  year 2022
-  """
-
-// F2's last two cells in CSV.
-const split_cells =
-  `4407(2020) 4408(2021-2022) 4409(2021-2022),"2021 split, line 6: 4407 -> 4408 4409"`
-
-fn run_split(figures: Str, options: Str = "") -> CommandResult {
-  write_file("split", split_tables)
-  write_file("extract", figures)
-  run_command("series split extract {options}")
 }
 
 const subtotals = """
@@ -647,14 +628,15 @@ test "a second spelling is refused, until a condition names it" with scenarios {
   extract = "{subtotals}\n2021,World\u{a0},4409,1\n2021,DE,4409,1"
   two = "--without partner=World --without partner=WORLD"
   with_tool(() => {
-    expect run_split(subtotals, "--without partner=World")
+    expect run_series(subtotals, "--without partner=World")
       == misspelled(5, "WORLD", "partner=World")
-    expect run_split(extract, two) == misspelled(6, "World\u{a0}", "partner=World")
-    expect run_split(extract, "{two} --without 'partner=World\u{a0}' --csv") == printed("""
+    expect run_series(extract, two) == misspelled(6, "World\u{a0}", "partner=World")
+    expect run_series(extract, "{two} --without 'partner=World\u{a0}' --csv") == printed("""
       family,2020,2021,codes,changes
       F1,0,0,0901(2020-2022),
       F2,5,6,{split_cells}
-      F3,0,0,8517(2020-2022),
+      F3,0,0,{merger_cells}
+      F4,0,,9101(2020),
       """)
   })
 }
@@ -708,7 +690,7 @@ test "conditions name every spelling of their names, or the first other is refus
 
   options = named.map(each => "{each.option} 'c{each.column}={each.cell.text}'")
   with_tool(() => {
-    ran = run_split(extract, "--csv {options.join(" ")}")
+    ran = run_series(extract, "--csv {options.join(" ")}")
     if total == 0 {
       expect ran == stopped(2, "the conditions together keep no row")
     } else if refusal is some(message) {
@@ -723,7 +705,7 @@ test "a second spelling is refused even in a row that doesn't count" with scenar
   row = each("2020,export,WORLD,TOTAL,n/a", "2022,import,WORLD,0901,1")
   extract = "year,flow,partner,code,value\n2020,import,DE,0901,1\n2020,import,World,0901,1\n{row}"
   with_tool(() => {
-    expect run_split(extract, "--where flow=import --without partner=World --to 2021")
+    expect run_series(extract, "--where flow=import --without partner=World --to 2021")
       == misspelled(4, "WORLD", "partner=World")
   })
 }
@@ -731,7 +713,7 @@ test "a second spelling is refused even in a row that doesn't count" with scenar
 test "other variants go unnoticed, and groups are made exactly" with scenarios {
   extract = "year,partner,code,value\n2020,World,0901,1\n2020,Wld,0901,2\n2020,WLD,0901,3"
   with_tool(() => {
-    expect run_split(extract, "--without partner=World --by partner --csv") == printed("""
+    expect run_series(extract, "--without partner=World --by partner --csv") == printed("""
       partner,family,2020,codes,changes
       WLD,F1,3,0901(2020-2022),
       Wld,F1,2,0901(2020-2022),
@@ -748,7 +730,7 @@ test "the other refusals come before a second spelling" with scenarios {
     ("", "--from 2022", stopped(2, "there are no years from 2022 to 2021")),
   )
   with_tool(() => {
-    expect run_split("{subtotals}\n{row}", "--without partner=World {options}") == refusal
+    expect run_series("{subtotals}\n{row}", "--without partner=World {options}") == refusal
   })
 }
 
@@ -773,7 +755,7 @@ test "conditions on `code` can't keep just part of a family" with scenarios {
   with_tool(() => {
     expect run_command("series tables trade --where code=440710 --where code=440711")
       == part_of("F2", "2020-2023", "440719 in 2022")
-    expect run_split(extract, "--where flow=import --where code=4407 --where code=4408")
+    expect run_series(extract, "--where flow=import --where code=4407 --where code=4408")
       == part_of("F2", "2020-2022", "4409 in 2021")
   })
 }
@@ -791,11 +773,12 @@ test "a family is whole without the rows that other conditions or the years leav
     """
   options = "--where flow=import --where code=4407 --where code=4408 --to 2021 --csv"
   with_tool(() => {
-    expect run_split(extract, options) == printed("""
+    expect run_series(extract, options) == printed("""
       family,2020,2021,codes,changes
       F1,0,0,0901(2020-2022),
       F2,100,60,{split_cells}
-      F3,0,0,8517(2020-2022),
+      F3,0,0,{merger_cells}
+      F4,0,,9101(2020),
       """)
   })
 }
@@ -803,18 +786,18 @@ test "a family is whole without the rows that other conditions or the years leav
 test "a row that's left out belongs to a family only if it could be counted" with scenarios {
   extract = "year,code,value\n2020,0901,1\n2021,4408,2"
   with_tool(() => {
-    expect run_split("{extract}\n2020,4407,0", "--without code=4407")
+    expect run_series("{extract}\n2020,4407,0", "--without code=4407")
       == part_of("F2", "2020-2021", "4407 in 2020")
-    expect run_split("{extract}\n2021,4407,n/a", "--without code=4407 --late")
+    expect run_series("{extract}\n2021,4407,n/a", "--without code=4407 --late")
       == part_of("F2", "2020-2021", "4407 in 2021")
     (year, options) = each((2021, ""), (2021, "--late --from 2021"), (2022, "--late"))
-    expect run_split("{extract}\n{year},4407,1", "--without code=4407 {options}").exit_code == 0
+    expect run_series("{extract}\n{year},4407,1", "--without code=4407 {options}").exit_code == 0
   })
 }
 
 test "an unknown code is reported before part of a family" with scenarios {
   with_tool(() => {
-    expect run_split(
+    expect run_series(
       "year,code,value\n2020,4407,1\n2021,4408,2\n2021,7777,3",
       "--without code=4407",
     ) == stopped(1, "extract:4: the tables have no code 7777 in 2021")
@@ -839,25 +822,22 @@ test "a cell with an unknown amount is blank, unless it has a figure" with scena
     write_file("few", "year,code,value,kg\n2020,440710,300,\n2020,090111,1,9\n2021,440710,340,70")
     expect run_command("series tables few --value kg --without kg= --csv").stdout
       .contains("\nF2,,70,440710(")
-    expect run_split(weights, "--value kg --without kg=") == printed("""
+    expect run_series(weights, "--value kg --without kg=") == printed("""
       family  2020  2021
       F1        13     -
       F2         -    73
       F3         -     0
+      F4         0     -
       total     13    73
 
-      3 families for 2020-2021
-      F1: 0901(2020-2022)
-      F2: 4407(2020) 4408(2021-2022) 4409(2021-2022)
-        2021 split, line 6: 4407 -> 4408 4409
-      F3: 8517(2020-2022)
+      {families_to_2021}
       """)
   })
 }
 
 test "an unknown amount blanks only its own group's cell, and lists no family" with scenarios {
   with_tool(() => {
-    expect run_split(weights, "--value kg --without kg= --by partner --csv") == printed("""
+    expect run_series(weights, "--value kg --without kg= --by partner --csv") == printed("""
       partner,family,2020,2021,codes,changes
       CN,F1,4,,0901(2020-2022),
       CN,F2,0,3,{split_cells}
@@ -878,8 +858,8 @@ test "only an empty amount is unknown, and not any other reason to leave a row o
   )
   with_tool(() => {
     extract = "year,code,kg,note\n2020,0901,1,a\n2020,8517,{cells}\n2020,TOTAL,1,a"
-    expect run_split(extract, "--value kg --without code=TOTAL --csv {options}").stdout
-      .ends_with("\nF3,0,8517(2020-2022),\n")
+    expect run_series(extract, "--value kg --without code=TOTAL --csv {options}").stdout
+      .ends_with("\nF3,0,8517(2020-2022),\nF4,0,8521(2020),\nF5,0,9101(2020),\n")
   })
 }
 
@@ -887,14 +867,9 @@ test "an unknown amount that's late blanks its family's cell, but isn't counted"
   extract = "year,code,value\n2020,4407,5\n2021,0901,1\n2021,4407,\n2021,7777,"
   (option, cell) = each(("--late", ""), ("", "0"))
   with_tool(() => {
-    ran = run_split(extract, "--without value= --csv {option}")
+    ran = run_series(extract, "--without value= --csv {option}")
     expect ran.stdout.contains("\nF2,5,{cell},4407(") and ran.stderr == ""
   })
-}
-
-fn refused_rows(messages: [Text]) -> CommandResult {
-  lines = messages.map(message => "code-families: extract:{message}\n")
-  CommandResult { exit_code: 1, stderr: lines.join("") }
 }
 
 test "each unknown code is reported once, in the file's order" with scenarios {
@@ -908,17 +883,17 @@ test "each unknown code is reported once, in the file's order" with scenarios {
     """
   with_tool(() => {
     options = each("", "--by flow")
-    expect run_split(extract, options) == refused_rows([
-      "2: the tables have no code 7777 in 2021",
-      "4: the tables have no code 5555 in 2020",
-      "6: the tables have no code 6666 in 2022",
-    ])
-    expect run_split("{extract}\n2022,c,0901,n/a", options)
-      == refused_rows(["7: `n/a` isn't a value, such as 1200 or -3.50"])
+    expect run_series(extract, options) == stopped(1, """
+      extract:2: the tables have no code 7777 in 2021
+      extract:4: the tables have no code 5555 in 2020
+      extract:6: the tables have no code 6666 in 2022
+      """)
+    expect run_series("{extract}\n2022,c,0901,n/a", options)
+      == stopped(1, "extract:7: `n/a` isn't a value, such as 1200 or -3.50")
   })
 }
 
-// The years in which closing_tables has each number in force.
+// The years in which usual_tables has each number in force.
 table years_in_force(number: Str) -> Span? {
   "0901"           => Span { first: 2020, last: 2022 }
   "4407" or "9101" => Span { first: 2020, last: 2020 }
@@ -941,19 +916,17 @@ test "one run reports each refused code, at its first refused row" (seed: u64) w
     if (is_late and year > first) or not numbers.add(number) { continue }
     advice = ", and the one that closed has no family in 2021-2022: set --from 2020"
     messages.push(
-      "{line}: the tables have no code {number} in {year}{if is_late { advice } else { "" }}"
+      "extract:{line}: the tables have no code {number} in {year}{if is_late { advice } else { "" }}"
     )
   }
 
   options = "--without flow=out --from {first} --to 2022 {if allows_late { "--late" } else { "" }}"
   with_tool(() => {
-    write_file("closing", closing_tables)
-    write_file("extract", extract)
-    ran = run_command("series closing extract {options} {each("", "--by flow --csv")}")
+    ran = run_series(extract, "{options} {each("", "--by flow --csv")}")
     if messages.is_empty() {
       expect ran.exit_code == 0
     } else {
-      expect ran == refused_rows(messages)
+      expect ran == stopped(1, messages.join("\n"))
     }
   })
 }
@@ -965,8 +938,8 @@ fn repeated(name: Str) -> CommandResult {
 test "--by can't give the CSV two columns named `family`, but the table may" with scenarios {
   extract = "year,Family,code,value\n2020,softwood,4407,100"
   with_tool(() => {
-    expect run_split(extract, "--by family --csv") == repeated("family")
-    expect run_split(extract, "--by family").stdout
+    expect run_series(extract, "--by family --csv") == repeated("family")
+    expect run_series(extract, "--by family").stdout
       .starts_with("family    family  2020\nsoftwood  F2       100\n")
   })
 }
@@ -975,10 +948,10 @@ test "the CSV's headings all differ, and --by is refused only if they wouldn't" 
   span = each("--to 2021", "--from 2021 --to 2022")
   with_tool(() => {
     // These come from the program, so a heading that's added later is tried too.
-    own = csv.rows(run_split(subtotals, "--csv {span}").stdout, ',')[0]
+    own = csv.rows(run_series(subtotals, "--csv {span}").stdout, ',')[0]
     for name in Set.of(own + ["2020", "2022", "02021", "total", "families"]) {
       extract = "year,code,value,flow,{name}\n2020,0901,1,a,b\n2021,0901,2,a,b"
-      ran = run_split(extract, "--by flow --by ' {name.upper_ascii()}' --csv {span}")
+      ran = run_series(extract, "--by flow --by ' {name.upper_ascii()}' --csv {span}")
       if own.has(name) {
         expect ran == repeated(name)
       } else {
@@ -990,10 +963,10 @@ test "the CSV's headings all differ, and --by is refused only if they wouldn't" 
 
 test "a mistake in the file is reported before a repeated heading" with scenarios {
   with_tool(() => {
-    expect run_split(subtotals, "--by codes --csv")
-      == refused_rows(["1: no column is named `codes`"])
-    expect run_split("year,code,value,codes\n2020,7777,1,a", "--by codes --csv")
-      == refused_rows(["2: the tables have no code 7777 in 2020"])
+    expect run_series(subtotals, "--by codes --csv")
+      == stopped(1, "extract:1: no column is named `codes`")
+    expect run_series("year,code,value,codes\n2020,7777,1,a", "--by codes --csv")
+      == stopped(1, "extract:2: the tables have no code 7777 in 2020")
   })
 }
 
@@ -1048,22 +1021,6 @@ test "the first chosen year's table joins nothing, and a reused number is apart"
   })
 }
 
-const wood_tables = """
-  year 2020
-  open 0901 4407
-  year 2021
-  close 4407
-  open 4408 4409
-  4407 -> 4408 4409
-  year 2022
-  """
-
-fn run_wood(figures: Str, options: Str) -> CommandResult {
-  write_file("wood", wood_tables)
-  write_file("extract", figures)
-  run_command("series wood extract {options}")
-}
-
 test "amounts are exact past 64 bits and below zero" with scenarios {
   extract = """
     year,code,value
@@ -1073,7 +1030,7 @@ test "amounts are exact past 64 bits and below zero" with scenarios {
     2022,4409,2
     """
   with_tool(() => {
-    expect run_wood(extract, "--csv") == printed("""
+    expect run_series(extract, "--csv", short_tables) == printed("""
       family,2020,2021,2022,codes,changes
       F1,0.00,,0.00,0901(2020-2022),
       F2,18446744073709551616.50,,-0.25,{split_cells}
@@ -1084,7 +1041,11 @@ test "amounts are exact past 64 bits and below zero" with scenarios {
 test "a late figure in the first year is refused, even if its new codes have figures"
     with scenarios {
   with_tool(() => {
-    expect run_wood("year,code,value\n2021,4408,60\n2021,4407,2\n2022,4408,70", "--late")
+    expect run_series(
+      "year,code,value\n2021,4408,60\n2021,4407,2\n2022,4408,70",
+      "--late",
+      short_tables,
+    )
       == stopped(
         1,
         "extract:3: the tables have no code 4407 in 2021, and the one that closed has no family in 2021-2022: set --from 2020",
@@ -1104,8 +1065,8 @@ test "a second spelling comes before part of a family, and that before a repeate
     """
   options = "--without family=All --without code=4409 --by family --csv"
   with_tool(() => {
-    expect run_wood(extract, options) == misspelled(6, "ALL", "family=All")
-    expect run_wood(extract, "{options} --without family=ALL")
+    expect run_series(extract, options, short_tables) == misspelled(6, "ALL", "family=All")
+    expect run_series(extract, "{options} --without family=ALL", short_tables)
       == part_of("F2", "2020-2021", "4409 in 2021")
   })
 }
@@ -1114,10 +1075,11 @@ test "an empty amount isn't unknown if a condition on `code` leaves out its row 
     with scenarios {
   extract = "year,code,kg\n2020,4407,70\n2020,0901,\n2021,0901,9\n2021,4409,"
   with_tool(() => {
-    expect run_wood(extract, "--value kg --without kg= --without code=4409 --csv") == printed("""
-      family,2020,2021,codes,changes
-      F1,,9,0901(2020-2022),
-      F2,70,0,{split_cells}
-      """)
+    expect run_series(extract, "--value kg --without kg= --without code=4409 --csv", short_tables)
+      == printed("""
+        family,2020,2021,codes,changes
+        F1,,9,0901(2020-2022),
+        F2,70,0,{split_cells}
+        """)
   })
 }
