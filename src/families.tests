@@ -1,9 +1,8 @@
 import ./old_reader { OldReader, Reading }
-import ./samples
+import ./samples { SampleYear, span_of }
 
 fn families_in(text: Str, years: Span) -> List<FamilyId?> {
-  read = history.read(text.replace(";", "\n"))
-  Families.of(read, years).of_code
+  Families.of(history.read(text.replace(";", "\n")), years).of_code
 }
 
 test "only changes between the chosen years join codes" {
@@ -39,11 +38,9 @@ fn relatives(reading: Reading, start: Code, first: Int, last: Int) -> Set<Code> 
   found
 }
 
-type SampleYear = Int where 2020 <= it <= 2024
-
 test "families match a slow search" (seed: u64, one: SampleYear, other: SampleYear) {
   text = samples.random_tables(seed, _ => {})
-  years = Span { first: min(one, other), last: max(one, other) }
+  years = span_of(one, other)
   codes = history.read(text).catalog.codes
   of_code = families_in(text, years)
   reading = OldReader.read(text)

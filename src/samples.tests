@@ -1,6 +1,14 @@
 // Makes random change tables. They use few numbers, so that rules overlap and numbers are reused.
 import random
 import ./history
+import ./years { Span }
+
+// One of the years that random tables cover.
+pub type SampleYear = Int where 2020 <= it <= 2024
+
+pub fn span_of(one: SampleYear, other: SampleYear) -> Span {
+  Span { first: min(one, other), last: max(one, other) }
+}
 
 const numbers: List<Text> = ["01", "1", "11", "111", "112", "12", "13", "21", "22", "3"]
 const prefixes: List<Text> = ["", "1", "11", "2"]
