@@ -5,11 +5,12 @@ import unicode
 import ./breakdown { Breakdown, Group, Place }
 import ./catalog { Catalog, CodeId }
 import ./causes { Cause, Explanation }
+import ./decimals { is_worth, value_text }
 import ./families { Families, FamilyId, family_name }
 import ./history { History }
 import ./query { Query }
 import ./series { Column, adds_up }
-import ./trade { Trade, is_worth, value_text }
+import ./trade { Trade }
 import ./years { Span }
 
 pub fn agreement(history: History) -> Text {

@@ -1,13 +1,12 @@
 // Reads annual trade figures from CSV, exactly and at any size.
 import big { Integer }
 import csv
+import ./decimals { add_zeros, is_worth, parse_value, places_of }
 import ./matcher { Matcher, NearMiss }
 import ./mistake { BadOptions, Mistake }
 import ./query { ConditionId, Query, column_name, is_cut, is_kept, is_unknown, trimmed }
 import ./tables { Number }
 import ./years { Span, Year }
-
-part proofs/trade
 
 // `units` counts in the last of the Trade's decimal places, so with two places 150 is 1.50.
 // `group` has the row's cells in the `--by` columns.
@@ -77,23 +76,6 @@ spec fn is_read_from(figure: Figure, places: Int, row: Row) -> Bool {
     and is_worth(row.value, figure.units.value(), places)
 }
 
-// Whether a written decimal is exactly `units` in the last of `places` places.
-pub spec fn is_worth(written: [u8], units: Int, places: Int) -> Bool {
-  places_of(written) <= places
-    and digits_of(written) is some(digits)
-    and units == digits * Int(10).power(places - places_of(written))
-}
-
-// The whole number that's left when a decimal's point is taken out.
-spec fn digits_of(written: [u8]) -> Int? {
-  point = written.find('.') else return parsed_int(written)
-  parsed_int(written[..point] + written[point + 1..])
-}
-
-spec fn places_of(written: [u8]) -> Int {
-  if written.find('.') is some(point) { written.size - point - 1 } else { 0 }
-}
-
 const no_figures = Mistake { line: 1, message: "there are no figures" }
 
 pub fn parse(text: Str, query: Query = Query {}) -> Trade {
@@ -156,16 +138,6 @@ fn Row.left_out(self, year: Year) -> LeftOut { LeftOut { year, code: @code, grou
 
 fn note_row(edit rows: ProofOnly<List<Row>>, row: Row) { rows = proof_only(rows + [row]) }
 
-fn add_zeros(edit units: Integer, count: Size) {
-  claim units.value() == (old units).value() * Int(10).power(count)
-
-  for done in 0..count {
-    invariant units.value() == (old units).value() * Int(10).power(done)
-
-    units = units.mul_int(10)
-  }
-}
-
 // This reads the header itself, since csv.named_reader wants even ignored columns' names to differ.
 fn each_row(text: Str, query: Query, handle: fn(Int, Row) fails Mistake) -> NearMiss? {
   {
@@ -206,29 +178,4 @@ fn find_column(names: [Text], wanted: Str, line: Int) -> Size {
   }
 
   at
-}
-
-// Returns a decimal's digits as a whole number, and how many of them followed the point.
-fn parse_value(text: Str) -> (Integer, Size)? {
-  claim if result is some((units, places)) {
-    digits_of(text) == units.value() and places_of(text) == places
-  }
-
-  (whole, after_point) = text.cut('.')
-  fraction = after_point else ""
-  if not fraction.bytes.all(byte => byte.is_digit()) { return none }
-  (try Integer.parse_decimal(whole + fraction, max_digits: text.size), fraction.size)
-}
-
-// Writes a number of units as a decimal.
-pub fn value_text(units: Integer, places: Size) -> Text {
-  claim digits_of(result) == units.value() and places_of(result) == places
-
-  var text = units.abs().decimal().pad_start(places + 1, '0')
-  spec digits = text.bytes
-  spec magnitude = max(units.value(), -units.value())
-  proof padded_digits_read_back(magnitude, places + 1)
-  proof point_reads_back(digits, places)
-  if places > 0 { text.insert(text.size - places, ".") }
-  if units.negative { "-{text}" } else { text }
 }

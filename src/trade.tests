@@ -1,4 +1,5 @@
 import random
+import ./decimals { value_text }
 
 fn values(cells: [Text]) -> List<Text> {
   trade = parse("year,code,value\n" + cells.map(cell => "2020,1,{cell}\n").join(""))
@@ -13,11 +14,6 @@ fn refusal(text: Str) -> Text {
 test "values are brought to the same places, and never rounded" {
   expect values(["12", "-0.005", ".5", "-0"]) == ["12.000", "-0.005", "0.500", "0.000"]
   expect values(["9".repeat(60)]) == ["9".repeat(60)]
-}
-
-test "a printed value reads back" (units: Int, places: u8) {
-  exact = Integer.from_int(units)
-  expect parse_value(value_text(exact, places)) == (exact, Size(places))
 }
 
 test "every row is kept, even a zero or a repeat" (drawn: List<(Year, u8, i8)>) {

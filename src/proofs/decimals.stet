@@ -1,5 +1,5 @@
 // Why the text that value_text writes is worth what it was given.
-part of trade
+part of decimals
 
 spec fn with_point(digits: [u8], places: Int) -> [u8] {
   point = digits.size - places
