@@ -1,10 +1,10 @@
 // Reads annual trade figures from CSV, exactly and at any size.
 import big { Integer }
-import csv
 import ./decimals { add_zeros, is_worth, parse_value, places_of }
-import ./matcher { Matcher, NearMiss }
+import ./matcher { NearMiss }
 import ./mistake { BadOptions, Mistake }
-import ./query { ConditionId, Query, column_name, is_cut, is_kept, is_unknown, trimmed }
+import ./query { Query, is_cut, is_kept, is_unknown }
+import ./rows { Row, RowReader, no_figures }
 import ./tables { Number }
 import ./years { Span, Year }
 
@@ -44,9 +44,6 @@ pub spec fn Trade.figures_in(self, cells: [Text]) -> [Figure] {
   @figures.filter(figure => figure.group == cells)
 }
 
-// `value` is the cell in the summed column, and `matched` has the conditions that the row matches.
-pub data Row { year: Text, code: Text, value: Text, group: List<Text>, matched: List<ConditionId> }
-
 spec fn are_years_of(rows: [Row], span: Span) -> Bool {
   (every row in rows { span.first <= value_of_digits(row.year, 10) <= span.last })
     and (any row in rows { value_of_digits(row.year, 10) == span.first })
@@ -76,14 +73,13 @@ spec fn is_read_from(figure: Figure, places: Int, row: Row) -> Bool {
     and is_worth(row.value, figure.units.value(), places)
 }
 
-const no_figures = Mistake { line: 1, message: "there are no figures" }
-
 pub fn parse(text: Str, query: Query = Query {}) -> Trade {
   var figures = List<Figure>(), written_places = List<Size>()
   var cut = List<LeftOut>(), unknown = List<LeftOut>()
   var span: Span? = none, has_match = List.filled(query.conditions.size, false)
   var rows: ProofOnly<List<Row>> = proof_only([]), kept: ProofOnly<List<Row>> = proof_only([])
-  near_miss = each_row(text, query, (line, row) => {
+  var reader = RowReader.new(text, query)
+  while reader.next() is some(row) {
     // Each row so far has become a figure exactly if the conditions keep it.
     invariant kept == rows.filter(each => is_kept(query.conditions, each.matched))
     invariant figures.size == kept.size and written_places.size == kept.size
@@ -93,14 +89,15 @@ pub fn parse(text: Str, query: Query = Query {}) -> Trade {
     invariant are_just(cut, rows, each => is_cut(query.conditions, each.matched))
     invariant are_just(unknown, rows, each => is_unknown(query, each.matched))
 
+    line = row.line
     note_row(edit rows, row)
     year = years.parse(row.year) else fail Mistake { line, message: "`{row.year}` isn't a year" }
     span = span?.including(year) else Span { first: year, last: year }
     for id in row.matched { has_match[id] = true }
     if not query.keeps(row.matched) {
-      if query.cuts(row.matched) { cut.push(row.left_out(year)) }
-      if query.lacks_amount(row.matched) { unknown.push(row.left_out(year)) }
-      return
+      if query.cuts(row.matched) { cut.push(left_out(row, year)) }
+      if query.lacks_amount(row.matched) { unknown.push(left_out(row, year)) }
+      continue
     }
 
     note_row(edit kept, row)
@@ -109,7 +106,7 @@ pub fn parse(text: Str, query: Query = Query {}) -> Trade {
       else fail Mistake { line, message: "`{row.value}` isn't a value, such as 1200 or -3.50" }
     figures.push(Figure { line, year, number, units, group: row.group })
     written_places.push(own_places)
-  })
+  }
 
   if has_match.find(false) is some(id) {
     fail BadOptions { message: "no row matches `{query.conditions[id].written}`" }
@@ -131,51 +128,10 @@ pub fn parse(text: Str, query: Query = Query {}) -> Trade {
     )
   }
 
+  near_miss = reader.near_miss()
   Trade { query, figures, years: all_years, places, near_miss, cut, unknown, rows, kept }
 }
 
-fn Row.left_out(self, year: Year) -> LeftOut { LeftOut { year, code: @code, group: @group } }
+fn left_out(row: Row, year: Year) -> LeftOut { LeftOut { year, code: row.code, group: row.group } }
 
 fn note_row(edit rows: ProofOnly<List<Row>>, row: Row) { rows = proof_only(rows + [row]) }
-
-// This reads the header itself, since csv.named_reader wants even ignored columns' names to differ.
-fn each_row(text: Str, query: Query, handle: fn(Int, Row) fails Mistake) -> NearMiss? {
-  {
-    var reader = csv.reader(text, ',')
-    if not reader.next() { fail no_figures }
-    names = reader.row.map(name => column_name(name))
-    year_at = find_column(names, "year", reader.line)
-    code_at = find_column(names, "code", reader.line)
-    value_at = find_column(names, query.summed, reader.line)
-    group_at = query.by.map(name => find_column(names, name, reader.line))
-    tested_at = query.conditions.map(condition => find_column(names, condition.column, reader.line))
-    var matcher = Matcher.new(query.conditions, tested_at)
-
-    while reader.next() {
-      if reader.row.size != names.size {
-        fail csv.ParseError { line: reader.line, kind: :wrong_cell_count }
-      }
-
-      handle(reader.line, Row {
-        year: trimmed(reader.row[year_at]),
-        code: trimmed(reader.row[code_at]),
-        value: trimmed(reader.row[value_at]),
-        group: group_at.map(at => copy trimmed(reader.row[at])),
-        matched: matcher.read_row(reader.line, reader.row),
-      })
-    }
-
-    matcher.first_miss
-  } catch csv.ParseError(error) {
-    fail Mistake { line: error.line, message: "{error.kind.message()}" }
-  }
-}
-
-fn find_column(names: [Text], wanted: Str, line: Int) -> Size {
-  at = names.find(wanted) else fail Mistake { line, message: "no column is named `{wanted}`" }
-  if names[at + 1..].has(wanted) {
-    fail Mistake { line, message: "two columns are named `{wanted}`" }
-  }
-
-  at
-}
