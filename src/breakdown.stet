@@ -1,10 +1,12 @@
 // Breaks a series down into groups, by the cells in the `--by` columns.
+import ./extract { Extract }
 import ./families { FamilyId }
+import ./figures { Figure }
 import ./finder { FamilyFinder }
 import ./history { History }
 import ./query { is_unknown }
 import ./series { Column, is_series_of, share }
-import ./trade { Figure, Trade }
+import ./trade { Trade }
 
 part proofs/breakdown
 
@@ -34,7 +36,7 @@ pub fn groups(finder: FamilyFinder, traded: Trade) -> List<Group>? {
   claim if result is some(all) { are_groups_of(all, finder, traded) }
   claim (result is none) == finder.refuses_any(traded.figures)
 
-  all = if traded.query.by.is_empty() {
+  all = if traded.extract.query.by.is_empty() {
     [try whole(finder, traded)]
   } else {
     try by_cells(finder, traded)
@@ -52,7 +54,7 @@ pub spec fn are_groups_of(all: [Group], finder: FamilyFinder, traded: Trade) -> 
 }
 
 fn whole(finder: FamilyFinder, traded: Trade) -> Group? {
-  proved require traded.query.by.is_empty()
+  proved require traded.extract.query.by.is_empty()
 
   claim if result is some(group) { group.cells.is_empty() and is_right(group, finder, traded) }
   claim (result is none) == finder.refuses_any(traded.figures)
@@ -60,11 +62,16 @@ fn whole(finder: FamilyFinder, traded: Trade) -> Group? {
   listed = List.filled_by(finder.families.count, family => FamilyId(family))
   prove traded.figures_in([]) == traded.figures
   columns = try series.columns(finder, traded.figures)
-  Group { cells: [], listed, columns, unknown: unknown_places(finder, traded).get([]) else Set() }
+  Group {
+    cells: [],
+    listed,
+    columns,
+    unknown: unknown_places(finder, traded.extract).get([]) else Set(),
+  }
 }
 
 fn by_cells(finder: FamilyFinder, traded: Trade) -> List<Group>? {
-  proved require not traded.query.by.is_empty()
+  proved require not traded.extract.query.by.is_empty()
 
   claim if result is some(all) {
     (every group in all { is_right(group, finder, traded) })
@@ -76,7 +83,7 @@ fn by_cells(finder: FamilyFinder, traded: Trade) -> List<Group>? {
 
   var all = List<Group>()
   parts = traded.figures.group_by(figure => figure.group)
-  unknown = unknown_places(finder, traded)
+  unknown = unknown_places(finder, traded.extract)
   for cells, figures in parts {
     invariant every group in all { is_right(group, finder, traded) }
     invariant every group in all { not _rest.has(group.cells) }
@@ -108,20 +115,20 @@ fn by_cells(finder: FamilyFinder, traded: Trade) -> List<Group>? {
 }
 
 // Returns the places with an unknown amount, for each group that has any.
-fn unknown_places(finder: FamilyFinder, traded: Trade) -> Map<List<Text>, Set<Place>> {
+fn unknown_places(finder: FamilyFinder, extract: Extract) -> Map<List<Text>, Set<Place>> {
   claim every cells: List<Text> {
     every place: Place {
       (result.get(cells) is some(places) and places.has(place))
-        == has_unknown_amount(finder, traded, cells, place)
+        == has_unknown_amount(finder, extract, cells, place)
     }
   }
 
   var by_group = Map<List<Text>, Set<Place>>()
-  for at, row in traded.unknown {
+  for at, row in extract.unknown {
     invariant every cells: List<Text> {
       every place: Place {
         (by_group.get(cells) is some(places) and places.has(place))
-          == any done in traded.unknown[..at] {
+          == any done in extract.unknown[..at] {
             done.group == cells
               and done.year == place.year
               and finder.belongs_to(done.year, done.code, place.family)
@@ -170,7 +177,7 @@ spec fn is_right(group: Group, finder: FamilyFinder, traded: Trade) -> Bool {
   is_series_of(group.columns, finder, traded.figures_in(group.cells))
     and lists_its_families(group, finder, traded)
     and every place: Place {
-      group.unknown.has(place) == has_unknown_amount(finder, traded, group.cells, place)
+      group.unknown.has(place) == has_unknown_amount(finder, traded.extract, group.cells, place)
     }
 }
 
@@ -181,12 +188,12 @@ pub spec fn has_figure(finder: FamilyFinder, traded: Trade, family: Int) -> Bool
 // Whether a row with an unknown amount belongs at a place in the group with these cells.
 spec fn has_unknown_amount(
   finder: FamilyFinder,
-  traded: Trade,
+  extract: Extract,
   cells: [Text],
   place: Place,
 ) -> Bool {
-  any row in traded.rows {
-    is_unknown(traded.query, row.matched)
+  any row in extract.rows {
+    is_unknown(extract.query, row.matched)
       and row.group == cells
       and value_of_digits(row.year, 10) == place.year
       and finder.belongs_to(place.year, row.code, place.family)
@@ -227,10 +234,10 @@ spec fn Group.shown(self, family: FamilyId, at: Int) -> Int {
 // no others, and isn't empty.
 spec fn lists_its_families(group: Group, finder: FamilyFinder, traded: Trade) -> Bool {
   (every at in 1..group.listed.size { group.listed[at - 1] < group.listed[at] })
-    and (traded.query.by.is_empty() or not group.listed.is_empty())
+    and (traded.extract.query.by.is_empty() or not group.listed.is_empty())
     and every family: FamilyId {
       group.listed.has(family)
-        == if traded.query.by.is_empty() {
+        == if traded.extract.query.by.is_empty() {
           family < finder.families.count
         } else {
           any column in group.columns { column.by_family.has(family) }

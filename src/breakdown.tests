@@ -2,6 +2,7 @@
 import csv
 import decimal
 import random
+import ./extract { Extract }
 import ./families { Families }
 import ./mistake { BadFile, BadOptions }
 import ./query { Query }
@@ -42,8 +43,8 @@ fn check(case: Case, read: History) {
   }
 
   years = case.rows.map(row => row.sale.year)
-  found = trade.parse(case.extract(), case.query()).years
-  expect years.min() == found.first and years.max() == found.last
+  found = Extract.read(case.extract(), case.query()).0.years
+  expect found is some(span) and years.min() == span.first and years.max() == span.last
   if case.late().any(row => not case.allows_late or row.sale.year == case.span.first) {
     expect case.run(read) fails BadFile { .. }
     return

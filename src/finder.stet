@@ -1,8 +1,8 @@
 // Decides which family counts a row, by the row's year and the number in its `code` cell.
 import ./catalog { Catalog }
 import ./families { Families, FamilyId }
+import ./figures { Figure }
 import ./history { History }
-import ./trade { Figure }
 import ./years { Span, Year }
 
 pub type FamilyFinder {

@@ -1,12 +1,15 @@
 // Refuses a series that can't be made, or that would mislead.
 import ./breakdown { Breakdown, Group, are_groups_of, has_figure }
+import ./extract { Extract }
 import ./families { FamilyId, family_name }
+import ./figures { Figure }
 import ./finder { FamilyFinder }
 import ./history { History }
 import ./mistake { BadFile, BadOptions, Mistake }
 import ./query { Query, is_cut }
 import ./report
-import ./trade { Figure, Trade }
+import ./rows { no_figures }
+import ./trade { Trade }
 import ./years { Span, Year }
 
 // What the options of `series` ask for.
@@ -26,7 +29,7 @@ pub fn checked_breakdown(history: History, request: Request, name: Str, text: St
   claim if succeeds { result.is_from(history) }
   claim if succeeds {
     not result.finder.refuses_any(result.traded.figures)
-      and result.traded.near_miss is none
+      and result.traded.extract.near_miss is none
       and not has_partial_family(result.finder, result.traded)
   }
 
@@ -35,24 +38,34 @@ pub fn checked_breakdown(history: History, request: Request, name: Str, text: St
     (fails BadFile) == finder.refuses_any(traded.figures)
       and if not (fails BadFile) {
         fails
-          == (traded.near_miss is not none
+          == (traded.extract.near_miss is not none
             or has_partial_family(finder, traded)
             or check_csv_headings failed _)
       }
   }
 
-  traded = trade.parse(text, request.query) catch Mistake(mistake) {
+  (extract, written) = Extract.read(text, request.query) catch Mistake(mistake) {
     fail BadFile { name, mistakes: [mistake] }
   }
 
-  years = choose_years(request.from, request.to, traded.years, history.catalog.years)
+  check_conditions_match(extract)
+  file_years = extract.years else fail BadFile { name, mistakes: [no_figures] }
+  traded = Trade.of(extract, written)
+    else fail BadOptions { message: "the conditions together keep no row" }
+  years = choose_years(request.from, request.to, file_years, history.catalog.years)
   finder = FamilyFinder.new(history, years, request.allows_late)
   groups = breakdown.groups(finder, traded)
     else fail BadFile { name, mistakes: unknown_codes(finder, traded.figures) }
-  check_spellings(traded)
+  check_spellings(traded.extract)
   check_families_are_whole(groups, finder, traded)
-  if request.is_csv { check_csv_headings(traded.query, years) }
+  if request.is_csv { check_csv_headings(request.query, years) }
   Breakdown { finder, traded, groups }
+}
+
+fn check_conditions_match(extract: Extract) {
+  if extract.has_match.find(false) is some(id) {
+    fail BadOptions { message: "no row matches `{extract.query.conditions[id].written}`" }
+  }
 }
 
 // An end that the options leave out comes from `usual`. The tables are for the `covered` years.
@@ -103,9 +116,9 @@ fn refusal(finder: FamilyFinder, figure: Figure) -> Mistake {
   Mistake { line: figure.line, message }
 }
 
-fn check_spellings(traded: Trade) {
-  miss = traded.near_miss else return
-  condition = traded.query.conditions[miss.like].written
+fn check_spellings(extract: Extract) {
+  miss = extract.near_miss else return
+  condition = extract.query.conditions[miss.like].written
   fail BadOptions {
     message: "line {miss.line} has `{miss.cell}`, which is like `{condition}` but doesn't match it: name each spelling in a --where or a --without",
   }
@@ -116,10 +129,10 @@ fn check_families_are_whole(all: [Group], finder: FamilyFinder, traded: Trade) {
 
   claim fails == has_partial_family(finder, traded)
 
-  if traded.cut.is_empty() { return }
+  if traded.extract.cut.is_empty() { return }
   with_figures = breakdown.traded_families(all, finder, traded)
   numbers = numbers_in(finder, with_figures)
-  for row in traded.cut {
+  for row in traded.extract.cut {
     // This only saves looking up the family, which takes much longer.
     if not numbers.has(row.code) { continue }
     family = finder.family_of(row.year, row.code) else continue
@@ -151,9 +164,10 @@ fn numbers_in(finder: FamilyFinder, chosen: Set<FamilyId>) -> Set<Text> {
 // Whether some family has both a figure and a row that only the conditions on `code` leave out.
 spec fn has_partial_family(finder: FamilyFinder, traded: Trade) -> Bool {
   any family: FamilyId {
-    has_figure(finder, traded, family) and any row in traded.rows {
+    has_figure(finder, traded, family) and any row in traded.extract.rows {
       year = value_of_digits(row.year, 10)
-      is_cut(traded.query.conditions, row.matched) and finder.belongs_to(year, row.code, family)
+      is_cut(traded.extract.query.conditions, row.matched)
+        and finder.belongs_to(year, row.code, family)
     }
   }
 }

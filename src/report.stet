@@ -51,7 +51,7 @@ pub fn series_table(history: History, take made: Breakdown) -> Text {
   families = finder.families
   explanations = causes.explain(history, families)
   var rows = List<List<Text>>()
-  rows.push(headings(traded.query, families.years))
+  rows.push(headings(traded.extract.query, families.years))
   for group in take groups {
     labels: List<Text> = group.cells.map(cell => if cell.is_empty() { "(blank)" } else { cell })
     for family in group.listed {
@@ -67,7 +67,7 @@ pub fn series_table(history: History, take made: Breakdown) -> Text {
   }
 
   alignments = List.filled_by(rows[0].size, at => {
-    if at <= traded.query.by.size { unicode.Align.left } else { unicode.Align.right }
+    if at <= traded.extract.query.by.size { unicode.Align.left } else { unicode.Align.right }
   })
 
   "{unicode.format_table(rows, alignments)}\n{groupings(history, families)}"
@@ -83,7 +83,7 @@ pub fn series_csv(history: History, take made: Breakdown) -> Text {
   explanations = causes.explain(history, families)
   descriptions = explanations.map(explanation => codes_and_changes(history.catalog, explanation))
   var writer = csv.Writer.for_programs(',', line_ending: :lf)
-  writer.write_row(csv_headings(traded.query, families.years))
+  writer.write_row(csv_headings(traded.extract.query, families.years))
   for group in take groups {
     for family in group.listed {
       cells = group.columns.map(

@@ -1,8 +1,8 @@
 // Adds up each family's trade, year by year.
 import big { Integer }
 import ./families { FamilyId }
+import ./figures { Figure }
 import ./finder { FamilyFinder }
-import ./trade { Figure }
 
 // One year of the series. `by_family` has only the families with a figure, so that a column of a
 // few figures is cheap, however many families there are.

@@ -1,13 +1,32 @@
+import big { Integer }
 import random
 import ./decimals { value_text }
+import ./history
+import ./mistake { BadFile, BadOptions, Mistake }
+import ./query { Query }
+import ./refusals { Request }
+import ./years { Span, Year }
+
+fn parse(text: Str, query: Query = Query {}) -> Trade {
+  (extract, written) = Extract.read(text, query)
+  Trade.of(extract, written) else panic("no row is kept")
+}
 
 fn values(cells: [Text]) -> List<Text> {
   trade = parse("year,code,value\n" + cells.map(cell => "2020,1,{cell}\n").join(""))
   trade.figures.map(figure => value_text(figure.units, trade.places))
 }
 
-fn refusal(text: Str) -> Text {
-  _ = parse(text) catch Mistake(e) { return "{e.line}: {e.message}" }
+// Why a series is refused, with the line if it's a mistake in the file.
+fn refusal(text: Str, query: Query = Query {}) -> Text {
+  known = history.read("year 2020\nopen 1")
+  _ = refusals.checked_breakdown(known, Request { query }, "extract", text) catch e {
+    return match e {
+      BadFile(bad) => bad.mistakes.map(each => "{each.line}: {each.message}").join("\n")
+      BadOptions(bad) => bad.message
+    }
+  }
+
   "accepted"
 }
 
@@ -28,7 +47,7 @@ test "columns are found by name, and rows may come in any order" {
     parse("\u{feff}Partner, Value ,CODE,Year\r\n\"Korea, Rep.\", 7 ,01,2022\r\nPeru,1,01,2019\r\n")
   expect trade.figures[0]
     == Figure { line: 2, year: 2022, number: "01", units: Integer.from_int(7), group: [] }
-  expect trade.years == Span { first: 2019, last: 2022 }
+  expect trade.extract.years == Span { first: 2019, last: 2022 }
 }
 
 // A column of a file with two rows, with each cell as it's written.
@@ -110,13 +129,15 @@ test "a cell has to be just the text, but for spaces and tabs around either" {
   expect kept_values(["note=a=b"]) == ["1"]
   expect kept_values(["note="]) == ["2", "4"]
   expect kept_values(["value=3"], ["code=2"]) == ["3"]
-  expect kept_values([each("país=D", "país=DE\n", "value=3.0", "code=01")]) fails BadOptions { .. }
+  slip = each("país=D", "país=DE\n", "value=3.0", "code=01")
+  expect refusal(notes, Query.new([slip])) == "no row matches `{slip}`"
 }
 
 test "conditions on a column are alternatives, each column has to match, and --without wins" {
   expect kept_values(["país=DE", "note=", "País=CN"]) == ["2", "4"]
   expect kept_values(["país=DE", "país=CN"], ["país=CN", "note=a=b"]) == ["2"]
-  expect kept_values(["país=DE"], ["país=DE"]) fails BadOptions { .. }
+  expect refusal(notes, Query.new(["país=DE"], ["país=DE"]))
+    == "the conditions together keep no row"
 }
 
 test "a row that's left out still needs its cells and a year" {
@@ -131,6 +152,6 @@ test "a row that's left out still needs its cells and a year" {
 
 test "no condition matches a file with no rows" {
   query = Query.new(["code=1"])
-  expect parse("year,code,value", query) fails BadOptions { message: "no row matches `code=1`" }
-  expect parse("", query) fails Mistake { line: 1, message: "there are no figures" }
+  expect refusal("year,code,value", query) == "no row matches `code=1`"
+  expect refusal("", query) == "1: there are no figures"
 }
