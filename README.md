@@ -154,7 +154,7 @@ Only tested:
   row is skipped before the conditions are applied to it.
 - Finding a second spelling.
 - Which files and conditions are refused, apart from the cases above, and that all others are accepted.
-- Which rows and codes a refusal names, and that each unknown code is named once, in the file's order.
+- Which rows and codes a refusal names, and that each refused code is named once, in the file's order.
 - That the CSV's headings all differ.
 - Reading the options and the files that they name, handing them to the proved code, and choosing
   the years.

@@ -4,7 +4,7 @@ import ./families { FamilyId }
 import ./figures { Figure }
 import ./finder { FamilyFinder }
 import ./history { History }
-import ./query { is_unknown }
+import ./query { is_unknown_amount }
 import ./series { Column, is_series_of, share }
 import ./trade { Trade }
 
@@ -14,7 +14,7 @@ pub data Group {
   cells: List<Text>,
   listed: List<FamilyId>,  // the families that get a row
   columns: List<Column>,
-  unknown: Set<Place>,  // where a row's amount is unknown
+  unknown_amounts: Set<Place>,
 }
 
 // A cell of a group's series.
@@ -37,12 +37,12 @@ pub fn groups(finder: FamilyFinder, traded: Trade) -> List<Group>? {
   claim (result is none) == finder.refuses_any(traded.figures)
 
   all = if traded.extract.query.by.is_empty() {
-    [try whole(finder, traded)]
+    [try ungrouped(finder, traded)]
   } else {
     try by_cells(finder, traded)
   }
 
-  proof groups_add_up(all, finder, traded)
+  proof right_groups_add_up(all, finder, traded)
   all
 }
 
@@ -50,10 +50,10 @@ pub spec fn are_groups_of(all: [Group], finder: FamilyFinder, traded: Trade) -> 
   (every group in all { is_right(group, finder, traded) })
     and are_in_order(all)
     and has_every_figure(all, finder, traded.figures)
-    and add_up(all, finder, traded)
+    and groups_add_up(all, finder, traded)
 }
 
-fn whole(finder: FamilyFinder, traded: Trade) -> Group? {
+fn ungrouped(finder: FamilyFinder, traded: Trade) -> Group? {
   proved require traded.extract.query.by.is_empty()
 
   claim if result is some(group) { group.cells.is_empty() and is_right(group, finder, traded) }
@@ -66,7 +66,7 @@ fn whole(finder: FamilyFinder, traded: Trade) -> Group? {
     cells: [],
     listed,
     columns,
-    unknown: unknown_places(finder, traded.extract).get([]) else Set(),
+    unknown_amounts: unknown_amount_places(finder, traded.extract).get([]) else Set(),
   }
 }
 
@@ -83,7 +83,7 @@ fn by_cells(finder: FamilyFinder, traded: Trade) -> List<Group>? {
 
   var all = List<Group>()
   parts = traded.figures.group_by(figure => figure.group)
-  unknown = unknown_places(finder, traded.extract)
+  places = unknown_amount_places(finder, traded.extract)
   for cells, figures in parts {
     invariant every group in all { is_right(group, finder, traded) }
     invariant every group in all { not _rest.has(group.cells) }
@@ -106,7 +106,7 @@ fn by_cells(finder: FamilyFinder, traded: Trade) -> List<Group>? {
     listed = families_with_figures(columns)
     proof figures_have_a_family(columns, finder, figures)
     if not listed.is_empty() {
-      all.push(Group { cells, listed, columns, unknown: unknown.get(cells) else Set() })
+      all.push(Group { cells, listed, columns, unknown_amounts: places.get(cells) else Set() })
     }
   }
 
@@ -115,20 +115,20 @@ fn by_cells(finder: FamilyFinder, traded: Trade) -> List<Group>? {
 }
 
 // Returns the places with an unknown amount, for each group that has any.
-fn unknown_places(finder: FamilyFinder, extract: Extract) -> Map<List<Text>, Set<Place>> {
+fn unknown_amount_places(finder: FamilyFinder, extract: Extract) -> Map<List<Text>, Set<Place>> {
   claim every cells: List<Text> {
     every place: Place {
       (result.get(cells) is some(places) and places.has(place))
-        == has_unknown_amount(finder, extract, cells, place)
+        == has_unknown_amount_at(finder, extract, cells, place)
     }
   }
 
   var by_group = Map<List<Text>, Set<Place>>()
-  for at, row in extract.unknown {
+  for at, row in extract.unknown_amounts {
     invariant every cells: List<Text> {
       every place: Place {
         (by_group.get(cells) is some(places) and places.has(place))
-          == any done in extract.unknown[..at] {
+          == any done in extract.unknown_amounts[..at] {
             done.group == cells
               and done.year == place.year
               and finder.belongs_to(done.year, done.code, place.family)
@@ -177,7 +177,8 @@ spec fn is_right(group: Group, finder: FamilyFinder, traded: Trade) -> Bool {
   is_series_of(group.columns, finder, traded.figures_in(group.cells))
     and lists_its_families(group, finder, traded)
     and every place: Place {
-      group.unknown.has(place) == has_unknown_amount(finder, traded.extract, group.cells, place)
+      group.unknown_amounts.has(place)
+        == has_unknown_amount_at(finder, traded.extract, group.cells, place)
     }
 }
 
@@ -186,14 +187,14 @@ pub spec fn has_figure(finder: FamilyFinder, traded: Trade, family: Int) -> Bool
 }
 
 // Whether a row with an unknown amount belongs at a place in the group with these cells.
-spec fn has_unknown_amount(
+spec fn has_unknown_amount_at(
   finder: FamilyFinder,
   extract: Extract,
   cells: [Text],
   place: Place,
 ) -> Bool {
   any row in extract.rows {
-    is_unknown(extract.query, row.matched)
+    is_unknown_amount(extract.query, row.matched)
       and row.group == cells
       and value_of_digits(row.year, 10) == place.year
       and finder.belongs_to(place.year, row.code, place.family)
@@ -216,7 +217,7 @@ spec fn has_every_figure(all: [Group], finder: FamilyFinder, figures: [Figure]) 
 }
 
 // For each family and year, the groups' rows add up to what all of the figures give.
-spec fn add_up(all: [Group], finder: FamilyFinder, traded: Trade) -> Bool {
+spec fn groups_add_up(all: [Group], finder: FamilyFinder, traded: Trade) -> Bool {
   every year in finder.families.years.first..=finder.families.years.last {
     every family: FamilyId {
       all.sum(group => group.shown(family, year - finder.families.years.first))

@@ -184,14 +184,14 @@ data Line { key: List<Text>, family: Size?, cells: List<Text?> }
 fn Case.lines_by_hand(self, members: [Text]) -> List<Line> {
   chosen = years_in(@span)
   all_codes = members.flat_map(codes => codes.words().list())
-  unknown = @rows.filter(row => {
+  unknown_amounts = @rows.filter(row => {
     not row.sale.is_known
       and is_kept_by_hand(row, @choices)
       and family_by_hand(row.sale, members, @span, @allows_late) is not none
   })
 
   var lines = List<Line>()
-  for (key, sales) in groups_by_hand(@kept() + unknown, @by) {
+  for (key, sales) in groups_by_hand(@kept() + unknown_amounts, @by) {
     traded_codes =
       sales.filter(sale => sale.is_known and @span.has(sale.year)).map(sale => copy sale.code)
     if not @by.is_empty() and traded_codes.is_empty() { continue }

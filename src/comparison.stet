@@ -67,20 +67,20 @@ fn reading_of(new_history: History) -> Reading {
 }
 
 pub fn check_same(old_reading: Reading, new_reading: Reading) {
-  claim succeeds == (is_within(old_reading, new_reading) and is_within(new_reading, old_reading))
+  claim succeeds == (is_subset(old_reading, new_reading) and is_subset(new_reading, old_reading))
 
   differences = surplus("old", old_reading, new_reading) + surplus("new", new_reading, old_reading)
   if not differences.is_empty() { fail Disagreement { differences } }
 }
 
-pub spec fn is_within(reading: Reading, other: Reading) -> Bool {
+pub spec fn is_subset(reading: Reading, other: Reading) -> Bool {
   (every code in reading.codes { other.codes.has(code) })
     and every link in reading.links { other.links.has(link) }
 }
 
 // Describes what one reader found and the other didn't.
 fn surplus(reader: Str, reading: Reading, other: Reading) -> List<Text> {
-  claim result.is_empty() == is_within(reading, other)
+  claim result.is_empty() == is_subset(reading, other)
 
   other_codes = Set.of(other.codes)
   other_links = Set.of(other.links)

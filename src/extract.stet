@@ -1,8 +1,8 @@
 // Sorts the rows of a file of trade figures by what a query makes of them.
 import ./figures { WrittenFigures }
-import ./matcher { NearMiss }
+import ./matcher { SecondSpelling }
 import ./mistake { Mistake }
-import ./query { Query, is_cut, is_kept, is_unknown }
+import ./query { Query, is_left_out_by_code, is_kept, is_unknown_amount }
 import ./rows { Row, RowReader }
 import ./years { Span, Year }
 
@@ -13,17 +13,22 @@ pub data LeftOut { year: Year, code: Text, group: List<Text> }
 pub type Extract {
   pub readonly query: Query,
   pub readonly years: Span? = none,
-  pub readonly has_match: List<Bool>,  // for each condition
-  pub readonly near_miss: NearMiss? = none,  // the file's first
-  pub readonly cut: List<LeftOut> = [],  // the rows that only the conditions on `code` leave out
-  pub readonly unknown: List<LeftOut> = [],  // those that are left out only for an empty amount
+  pub readonly has_match: List<Bool>,                    // for each condition
+  pub readonly second_spelling: SecondSpelling? = none,  // the file's first
+  pub readonly left_out_by_code: List<LeftOut> = [],
+  pub readonly unknown_amounts: List<LeftOut> = [],
   pub readonly rows: ProofOnly<List<Row>> = proof_only([]),  // as the RowReader gave them
 }
   // The years run from the earliest row's to the latest's, whether those are kept or not.
   claim if @years is some(span) { are_years_of(@rows, span) } else { @rows.is_empty() }
-  // Each row of these two kinds is noted, and no other is.
-  claim are_just(@cut, @rows, row => is_cut(@query.conditions, row.matched))
-  claim are_just(@unknown, @rows, row => is_unknown(@query, row.matched))
+  // Each row that's left out only by the conditions on `code`, or only for an empty amount, is
+  // noted, and no other is.
+  claim are_just(
+    @left_out_by_code,
+    @rows,
+    row => is_left_out_by_code(@query.conditions, row.matched),
+  )
+  claim are_just(@unknown_amounts, @rows, row => is_unknown_amount(@query, row.matched))
   claim every row in @rows { row.group.size == @query.by.size }
 
 pub spec fn Extract.kept_rows(self) -> [Row] {
@@ -49,7 +54,7 @@ pub fn Extract.read(text: Str, query: Query) -> (Extract, WrittenFigures) {
     if keeps_row { written.add(row, year) }
   }
 
-  extract.near_miss = reader.near_miss()
+  extract.second_spelling = reader.second_spelling()
   (extract, written)
 }
 
@@ -63,8 +68,8 @@ fn Extract.note(edit self, row: Row, year: Year, keeps_row: Bool) {
   @years = @years?.including(year) else Span { first: year, last: year }
   for id in row.matched { @has_match[id] = true }
   if keeps_row { return }
-  if @query.cuts(row.matched) { @cut.push(left_out(row, year)) }
-  if @query.lacks_amount(row.matched) { @unknown.push(left_out(row, year)) }
+  if @query.leaves_out_by_code(row.matched) { @left_out_by_code.push(left_out(row, year)) }
+  if @query.has_unknown_amount(row.matched) { @unknown_amounts.push(left_out(row, year)) }
 }
 
 fn left_out(row: Row, year: Year) -> LeftOut { LeftOut { year, code: row.code, group: row.group } }

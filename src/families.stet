@@ -105,7 +105,7 @@ fn roots_of(code_count: Size, links: [Link], years: Span) -> List<CodeId> {
 }
 
 // Whether the year before a link and the year after it are both among the chosen years.
-pub spec fn is_within(link: Link, years: Span) -> Bool {
+pub spec fn is_in_years(link: Link, years: Span) -> Bool {
   years.first <= link.year - 1 and link.year <= years.last
 }
 
@@ -116,14 +116,14 @@ pub spec fn are_joined(links: [Link], years: Span, a: Int, b: Int) -> Bool {
   rest = links[..links.size - 1]
   forward = are_joined(rest, years, a, last.source) and are_joined(rest, years, last.target, b)
   backward = are_joined(rest, years, a, last.target) and are_joined(rest, years, last.source, b)
-  are_joined(rest, years, a, b) or (is_within(last, years) and (forward or backward))
+  are_joined(rest, years, a, b) or (is_in_years(last, years) and (forward or backward))
 }
 
 // Goods that move within the years never leave their family.
 pub proof fn goods_stay_in_their_family(links: [Link], years: Span) {
   claim every a: Int { are_joined(links, years, a, a) }
   claim every link in links {
-    if is_within(link, years) { are_joined(links, years, link.source, link.target) }
+    if is_in_years(link, years) { are_joined(links, years, link.source, link.target) }
   }
 
   if links.size > 0 { goods_stay_in_their_family(links[..links.size - 1], years) }
@@ -148,7 +148,7 @@ pub proof fn change_is_in_one_family(history: History, families: Families, chang
 // partly inside that group.
 pub proof fn families_are_smallest(links: [Link], years: Span, group: [Int]) {
   require every link in links {
-    if is_within(link, years) { group.has(link.source) == group.has(link.target) }
+    if is_in_years(link, years) { group.has(link.source) == group.has(link.target) }
   }
 
   claim every a: Int {

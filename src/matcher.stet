@@ -3,9 +3,12 @@ import unicode { name_key }
 import ./query { Condition, ConditionId, trimmed }
 
 // A cell that's like a condition's text, but equals the text of none on its column.
-pub data NearMiss { line: Int, cell: Text, like: ConditionId }
+pub data SecondSpelling { line: Int, cell: Text, like: ConditionId }
 
-pub type Matcher { columns: List<TestedColumn>, pub readonly first_miss: NearMiss? = none }
+pub type Matcher {
+  columns: List<TestedColumn>,
+  pub readonly second_spelling: SecondSpelling? = none,
+}
 
 data TestedColumn {
   at: Size,
@@ -25,7 +28,7 @@ pub fn Matcher.new(conditions: [Condition], positions: [Size]) -> Matcher {
   Matcher { columns: columns.values().sorted_by(column => column.at) }
 }
 
-// Returns the conditions that a row matches exactly, and notes the file's first near miss.
+// Returns the conditions that a row matches exactly, and notes a second spelling if it's the first.
 pub fn Matcher.read_row(edit self, line: Int, cells: [Text]) -> List<ConditionId> {
   var matched = List<ConditionId>()
   for edit column in @columns {
@@ -33,7 +36,7 @@ pub fn Matcher.read_row(edit self, line: Int, cells: [Text]) -> List<ConditionId
     if column.by_text.get(cell) is some(ids) {
       matched.extend(ids)
     } else if column.by_key.get(name_key(cell)) is some(like) {
-      if @first_miss is none { @first_miss = NearMiss { line, cell, like } }
+      if @second_spelling is none { @second_spelling = SecondSpelling { line, cell, like } }
     } else if not cell.is_ascii() {
       // Such a key is slow to make, so remember that this cell matches nothing.
       column.by_text[cell] = []

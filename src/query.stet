@@ -68,15 +68,15 @@ pub fn Query.keeps(self, matched: [ConditionId]) -> Bool {
 }
 
 // Whether only the conditions on `code` leave out a row.
-pub fn Query.cuts(self, matched: [ConditionId]) -> Bool {
-  claim result == is_cut(@conditions, matched)
+pub fn Query.leaves_out_by_code(self, matched: [ConditionId]) -> Bool {
+  claim result == is_left_out_by_code(@conditions, matched)
 
   not @keeps(matched) and @keeps_but_for(matched, condition => condition.column == "code")
 }
 
 // Whether a row is left out only because its amount is empty.
-pub fn Query.lacks_amount(self, matched: [ConditionId]) -> Bool {
-  claim result == is_unknown(self, matched)
+pub fn Query.has_unknown_amount(self, matched: [ConditionId]) -> Bool {
+  claim result == is_unknown_amount(self, matched)
 
   not @keeps(matched) and @keeps_but_for(matched, condition => {
     condition.kind is :unwanted and condition.column == @summed and condition.text.is_empty()
@@ -100,7 +100,7 @@ pub spec fn is_kept(conditions: [Condition], matched: [ConditionId]) -> Bool {
 }
 
 // Whether a row is left out, but would be kept but for the conditions on `code`.
-pub spec fn is_cut(conditions: [Condition], matched: [ConditionId]) -> Bool {
+pub spec fn is_left_out_by_code(conditions: [Condition], matched: [ConditionId]) -> Bool {
   not is_kept(conditions, matched) and every id, condition in conditions {
     condition.column == "code" or is_met(conditions, matched, id)
   }
@@ -108,7 +108,7 @@ pub spec fn is_cut(conditions: [Condition], matched: [ConditionId]) -> Bool {
 
 // Whether a row is left out, but would be kept but for a `--without` with empty text on the summed
 // column.
-pub spec fn is_unknown(query: Query, matched: [ConditionId]) -> Bool {
+pub spec fn is_unknown_amount(query: Query, matched: [ConditionId]) -> Bool {
   not is_kept(query.conditions, matched) and every id, condition in query.conditions {
     (condition.kind is :unwanted and condition.column == query.summed and condition.text == "")
       or is_met(query.conditions, matched, id)

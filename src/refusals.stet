@@ -6,7 +6,7 @@ import ./figures { Figure }
 import ./finder { FamilyFinder }
 import ./history { History }
 import ./mistake { BadFile, BadOptions, Mistake }
-import ./query { Query, is_cut }
+import ./query { Query, is_left_out_by_code }
 import ./report
 import ./rows { no_figures }
 import ./trade { Trade }
@@ -29,7 +29,7 @@ pub fn checked_breakdown(history: History, request: Request, name: Str, text: St
   claim if succeeds { result.is_from(history) }
   claim if succeeds {
     not result.finder.refuses_any(result.traded.figures)
-      and result.traded.extract.near_miss is none
+      and result.traded.extract.second_spelling is none
       and not has_partial_family(result.finder, result.traded)
   }
 
@@ -38,7 +38,7 @@ pub fn checked_breakdown(history: History, request: Request, name: Str, text: St
     (fails BadFile) == finder.refuses_any(traded.figures)
       and if not (fails BadFile) {
         fails
-          == (traded.extract.near_miss is not none
+          == (traded.extract.second_spelling is not none
             or has_partial_family(finder, traded)
             or check_csv_headings failed _)
       }
@@ -55,7 +55,7 @@ pub fn checked_breakdown(history: History, request: Request, name: Str, text: St
   years = choose_years(request.from, request.to, file_years, history.catalog.years)
   finder = FamilyFinder.new(history, years, request.allows_late)
   groups = breakdown.groups(finder, traded)
-    else fail BadFile { name, mistakes: unknown_codes(finder, traded.figures) }
+    else fail BadFile { name, mistakes: refused_codes(finder, traded.figures) }
   check_spellings(traded.extract)
   check_families_are_whole(groups, finder, traded)
   if request.is_csv { check_csv_headings(request.query, years) }
@@ -87,7 +87,7 @@ pub fn choose_years(from: Year?, to: Year?, usual: Span, covered: Span) -> Span 
 }
 
 // Returns a mistake for each number that's refused, at its first refused figure and in their order.
-fn unknown_codes(finder: FamilyFinder, figures: [Figure]) -> List<Mistake> {
+fn refused_codes(finder: FamilyFinder, figures: [Figure]) -> List<Mistake> {
   claim result.is_empty() == not finder.refuses_any(figures)
 
   var mistakes = List<Mistake>(), reported = Set<Text>()
@@ -96,14 +96,14 @@ fn unknown_codes(finder: FamilyFinder, figures: [Figure]) -> List<Mistake> {
 
     if not finder.families.years.has(figure.year) { continue }
     home = finder.family_of(figure.year, figure.number)
-    if home is none and reported.add(figure.number) { mistakes.push(refusal(finder, figure)) }
+    if home is none and reported.add(figure.number) { mistakes.push(refused_code(finder, figure)) }
   }
 
   mistakes
 }
 
 // Says why a figure in a chosen year has no family.
-fn refusal(finder: FamilyFinder, figure: Figure) -> Mistake {
+fn refused_code(finder: FamilyFinder, figure: Figure) -> Mistake {
   var message = "the tables have no code {figure.number} in {figure.year}"
 
   // A code that ended before the chosen years has no family, and a late figure can't add one.
@@ -117,10 +117,10 @@ fn refusal(finder: FamilyFinder, figure: Figure) -> Mistake {
 }
 
 fn check_spellings(extract: Extract) {
-  miss = extract.near_miss else return
-  condition = extract.query.conditions[miss.like].written
+  found = extract.second_spelling else return
+  condition = extract.query.conditions[found.like].written
   fail BadOptions {
-    message: "line {miss.line} has `{miss.cell}`, which is like `{condition}` but doesn't match it: name each spelling in a --where or a --without",
+    message: "line {found.line} has `{found.cell}`, which is like `{condition}` but doesn't match it: name each spelling in a --where or a --without",
   }
 }
 
@@ -129,10 +129,10 @@ fn check_families_are_whole(all: [Group], finder: FamilyFinder, traded: Trade) {
 
   claim fails == has_partial_family(finder, traded)
 
-  if traded.extract.cut.is_empty() { return }
+  if traded.extract.left_out_by_code.is_empty() { return }
   with_figures = breakdown.traded_families(all, finder, traded)
   numbers = numbers_in(finder, with_figures)
-  for row in traded.extract.cut {
+  for row in traded.extract.left_out_by_code {
     // This only saves looking up the family, which takes much longer.
     if not numbers.has(row.code) { continue }
     family = finder.family_of(row.year, row.code) else continue
@@ -144,16 +144,16 @@ fn check_families_are_whole(all: [Group], finder: FamilyFinder, traded: Trade) {
   }
 }
 
-fn numbers_in(finder: FamilyFinder, chosen: Set<FamilyId>) -> Set<Text> {
+fn numbers_in(finder: FamilyFinder, wanted: Set<FamilyId>) -> Set<Text> {
   claim every id, code in finder.catalog.codes {
-    if finder.families.of_code[id] is some(family) and chosen.has(family) {
+    if finder.families.of_code[id] is some(family) and wanted.has(family) {
       result.has(code.number)
     }
   }
 
   var numbers = Set<Text>()
   for id, code in finder.catalog.codes {
-    if finder.families.of_code[id] is some(family) and chosen.has(family) {
+    if finder.families.of_code[id] is some(family) and wanted.has(family) {
       numbers.add(code.number)
     }
   }
@@ -166,7 +166,7 @@ spec fn has_partial_family(finder: FamilyFinder, traded: Trade) -> Bool {
   any family: FamilyId {
     has_figure(finder, traded, family) and any row in traded.extract.rows {
       year = value_of_digits(row.year, 10)
-      is_cut(traded.extract.query.conditions, row.matched)
+      is_left_out_by_code(traded.extract.query.conditions, row.matched)
         and finder.belongs_to(year, row.code, family)
     }
   }

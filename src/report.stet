@@ -9,7 +9,7 @@ import ./decimals { is_worth, value_text }
 import ./families { Families, FamilyId, family_name }
 import ./history { History }
 import ./query { Query }
-import ./series { Column, adds_up }
+import ./series { Column, families_add_up }
 import ./trade { Trade }
 import ./years { Span }
 
@@ -120,23 +120,23 @@ fn family_cell(
   family: FamilyId,
   explanation: Explanation,
 ) -> Text? {
-  proved require adds_up(column, traded.figures_in(group.cells))
+  proved require families_add_up(column, traded.figures_in(group.cells))
 
   claim shows(result, column.units_of(family), traded.places)
   claim if column.by_family.has(family) { result is not none }
-  claim if group.unknown.has(Place { year: column.year, family }) {
+  claim if group.unknown_amounts.has(Place { year: column.year, family }) {
     column.by_family.has(family) or result is none
   }
 
   if column.by_family.get(family) is some(units) { return value_text(units, traded.places) }
-  if group.unknown.has(Place { year: column.year, family }) { return none }
+  if group.unknown_amounts.has(Place { year: column.year, family }) { return none }
   is_in_force = explanation.members.any(code => code.years.has(column.year))
   if not (column.has_figures() and is_in_force) { return none }
   value_text(Integer.from_int(0), traded.places)
 }
 
 fn total_cell(traded: Trade, group: Group, column: Column) -> Text? {
-  proved require adds_up(column, traded.figures_in(group.cells))
+  proved require families_add_up(column, traded.figures_in(group.cells))
   proved require column.has_figures() or column.total.value() == 0
 
   claim shows(result, column.total.value(), traded.places)

@@ -1,6 +1,6 @@
 // Reads a CSV file of trade figures a row at a time, and picks out the cells that a query needs.
 import csv
-import ./matcher { Matcher, NearMiss }
+import ./matcher { Matcher, SecondSpelling }
 import ./mistake { Mistake }
 import ./query { ConditionId, Query, column_name, trimmed }
 
@@ -66,7 +66,7 @@ pub fn RowReader.next(edit self) -> Row? {
 }
 
 // The first in the rows that have been read.
-pub fn RowReader.near_miss(self) -> NearMiss? { @matcher.first_miss }
+pub fn RowReader.second_spelling(self) -> SecondSpelling? { @matcher.second_spelling }
 
 fn advance(edit reader: csv.Reader) -> Bool {
   reader.next() catch error { fail mistake_for(error) }

@@ -29,7 +29,7 @@ fn column_for(finder: FamilyFinder, figures: [Figure], year: Int) -> Column? {
   proved require finder.is_chosen(year)
 
   claim if result is some(column) { has_no_stray_trade(column, finder, figures) }
-  claim if result is some(column) { column.year == year and adds_up(column, figures) }
+  claim if result is some(column) { column.year == year and families_add_up(column, figures) }
   claim if result is some(column) { has_each_share(column, finder, figures) }
   claim (result is none)
     == any figure in figures { figure.year == year and finder.is_refused(figure) }
@@ -38,7 +38,7 @@ fn column_for(finder: FamilyFinder, figures: [Figure], year: Int) -> Column? {
   var by_family = Map<FamilyId, Integer>(), total = zero
   for at, figure in figures {
     // Each figure so far has been counted once, and in its own family.
-    invariant adds_up(Column { year, by_family, total }, figures[..at])
+    invariant families_add_up(Column { year, by_family, total }, figures[..at])
     invariant has_each_share(Column { year, by_family, total }, finder, figures[..at])
 
     if figure.year != year { continue }
@@ -55,14 +55,14 @@ pub spec fn is_series_of(all: [Column], finder: FamilyFinder, figures: [Figure])
   years = finder.families.years
   all.size == years.last - years.first + 1 and every at, column in all {
     column.year == years.first + at
-      and adds_up(column, figures)
+      and families_add_up(column, figures)
       and has_each_share(column, finder, figures)
       and has_no_stray_trade(column, finder, figures)
   }
 }
 
 // A year's family totals, and the total that's printed below them, are exactly that year's trade.
-pub spec fn adds_up(column: Column, figures: [Figure]) -> Bool {
+pub spec fn families_add_up(column: Column, figures: [Figure]) -> Bool {
   traded = figures.sum(figure => if figure.year == column.year { figure.units.value() } else { 0 })
   column.by_family.values().sum(units => units.value()) == traded and column.total.value() == traded
 }

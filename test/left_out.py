@@ -52,7 +52,7 @@ append(["2024,CÔTE 0,99999,1"])
 check_refused(series("--without", f"partner={PARTNERS[0]}"), 2, ["line 1000002 has `CÔTE 0`"])
 check_refused(series("--where", f"code={CODES[-1]}"), 2, ["F10000 for 2015-2024: they leave out 99999"])
 
-unknown = range(200_000, 100_000, -1)
-append(f"{YEARS[code % 10]},{PARTNERS[code % 7]},{code},1" for code in unknown)
-lines = (f":{line}: the tables have no code {code} in" for line, code in enumerate(unknown, 1_000_003))
+refused = range(200_000, 100_000, -1)
+append(f"{YEARS[code % 10]},{PARTNERS[code % 7]},{code},1" for code in refused)
+lines = (f":{line}: the tables have no code {code} in" for line, code in enumerate(refused, 1_000_003))
 check_refused(series("--by", "partner"), 1, lines)

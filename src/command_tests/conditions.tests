@@ -3,7 +3,7 @@ import random
 import server/scenarios
 import ../main { with_tool }
 import ./helpers {
-  flows, merger_cells, misspelled, printed, run_series, split_cells, stopped, subtotals,
+  flows, merger_cells, second_spelling, printed, run_series, split_cells, stopped, subtotals,
   usual_families,
 }
 
@@ -55,8 +55,8 @@ test "a second spelling is refused, until a condition names it" with scenarios {
   two = "--without partner=World --without partner=WORLD"
   with_tool(() => {
     expect run_series(subtotals, "--without partner=World")
-      == misspelled(5, "WORLD", "partner=World")
-    expect run_series(extract, two) == misspelled(6, "World\u{a0}", "partner=World")
+      == second_spelling(5, "WORLD", "partner=World")
+    expect run_series(extract, two) == second_spelling(6, "World\u{a0}", "partner=World")
     expect run_series(extract, "{two} --without 'partner=World\u{a0}' --csv") == printed("""
       family,2020,2021,codes,changes
       F1,0,0,0901(2020-2022),
@@ -72,7 +72,7 @@ test "a second spelling is refused even in a row that doesn't count" with scenar
   extract = "year,flow,partner,code,value\n2020,import,DE,0901,1\n2020,import,World,0901,1\n{row}"
   with_tool(() => {
     expect run_series(extract, "--where flow=import --without partner=World --to 2021")
-      == misspelled(4, "WORLD", "partner=World")
+      == second_spelling(4, "WORLD", "partner=World")
   })
 }
 

@@ -9,7 +9,7 @@ pub fn stopped(exit_code: u8, messages: Str) -> CommandResult {
   CommandResult { exit_code, stderr: lines.join("") }
 }
 
-pub fn misspelled(line: Int, cell: Str, condition: Str) -> CommandResult {
+pub fn second_spelling(line: Int, cell: Str, condition: Str) -> CommandResult {
   stopped(
     2,
     "line {line} has `{cell}`, which is like `{condition}` but doesn't match it: name each spelling in a --where or a --without",

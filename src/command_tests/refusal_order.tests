@@ -1,7 +1,7 @@
 // Which refusal is reported, when a run has several faults.
 import server/scenarios { run_command }
 import ../main { with_tool }
-import ./helpers { misspelled, part_of, run_series, short_tables, stopped, subtotals }
+import ./helpers { second_spelling, part_of, run_series, short_tables, stopped, subtotals }
 
 test "options that make no sense are refused before any file is read" with scenarios {
   (options, message) = each(
@@ -37,7 +37,7 @@ test "the other refusals come before a second spelling" with scenarios {
   })
 }
 
-test "an unknown code is reported before part of a family" with scenarios {
+test "a refused code is reported before part of a family" with scenarios {
   with_tool(() => {
     expect run_series(
       "year,code,value\n2020,4407,1\n2021,4408,2\n2021,7777,3",
@@ -58,7 +58,7 @@ test "a second spelling comes before part of a family, and that before a repeate
     """
   options = "--without family=All --without code=4409 --by family --csv"
   with_tool(() => {
-    expect run_series(extract, options, short_tables) == misspelled(6, "ALL", "family=All")
+    expect run_series(extract, options, short_tables) == second_spelling(6, "ALL", "family=All")
     expect run_series(extract, "{options} --without family=ALL", short_tables)
       == part_of("F2", "2020-2021", "4409 in 2021")
   })

@@ -19,7 +19,7 @@ test "trade that belongs to no family is refused, and never dropped" with scenar
   })
 }
 
-test "each unknown code is reported once, in the file's order" with scenarios {
+test "each refused code is reported once, in the file's order" with scenarios {
   extract = """
     year,flow,code,value
     2021,b,7777,1

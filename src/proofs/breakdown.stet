@@ -1,11 +1,11 @@
-// Why the groups add up to the whole.
+// Why the groups add up to the ungrouped series.
 part of breakdown
 
-proof fn groups_add_up(all: [Group], finder: FamilyFinder, traded: Trade) {
+proof fn right_groups_add_up(all: [Group], finder: FamilyFinder, traded: Trade) {
   require every group in all { is_right(group, finder, traded) }
   require are_in_order(all) and has_every_figure(all, finder, traded.figures)
 
-  claim add_up(all, finder, traded)
+  claim groups_add_up(all, finder, traded)
 
   prove every year in finder.families.years.first..=finder.families.years.last {
     every family: FamilyId {
