@@ -60,33 +60,35 @@ fn families_output(tables: cli.File, options: YearOptions) -> Text {
   report.groupings(history, Families.of(history, years))
 }
 
-// cli keeps only the last use of an option that isn't a List, and its help offers to repeat a List.
-fn times_given(option: Str) -> Size {
-  arguments = Env.args()
-  end = arguments.find_where(argument => argument == "--") else arguments.size
-  arguments[..end].count(argument => argument.cut('=').0 == option)
-}
-
-fn series_output(tables: cli.File, trade_file: cli.File, options: SeriesOptions) -> Output {
-  if times_given("--value") > 1 {
+fn request_of(options: SeriesOptions) -> Request {
+  if is_repeated("--value") {
     fail BadOptions { message: "--value can only be given once" }
   }
 
-  summed = options.value else "value"
-  query = Query.new(options.wanted, options.unwanted, summed, options.by)
-  history = read_history(tables)
-  request = Request {
-    query,
+  Request {
+    query: Query.new(options.wanted, options.unwanted, options.value else "value", options.by),
     from: options.from,
     to: options.to,
     allows_late: options.late,
     is_csv: options.csv,
   }
+}
 
+// This looks at the raw arguments, because cli silently keeps just the last use of an option. A
+// List would keep them all, but --help would then say that the option can be repeated.
+fn is_repeated(option: Str) -> Bool {
+  arguments = Env.args()
+  operands_start = arguments.find_where(argument => argument == "--") else arguments.size
+  arguments[..operands_start].count(argument => argument.cut('=').0 == option) > 1
+}
+
+fn series_output(tables: cli.File, trade_file: cli.File, options: SeriesOptions) -> Output {
+  request = request_of(options)
+  history = read_history(tables)
   made =
     refusals.checked_breakdown(history, request, trade_file.text(), io.read_text(trade_file.path()))
   late_count = made.finder.late_count(made.traded.figures)
-  text = if options.csv {
+  text = if request.is_csv {
     report.series_csv(history, made)
   } else {
     report.series_table(history, made)

@@ -2,7 +2,7 @@
 import big { Integer }
 import csv
 import unicode
-import ./breakdown { Breakdown, Group, Place }
+import ./breakdown { Breakdown, Group, Place, are_groups_of }
 import ./catalog { Catalog, CodeId }
 import ./causes { Cause, Explanation }
 import ./decimals { is_worth, value_text }
@@ -33,67 +33,84 @@ pub fn links(history: History) -> Text {
 pub fn groupings(history: History, families: Families) -> Text {
   proved require families.are_of(history)
 
-  var text = "{families.count.with_noun("family", "families")} for {families.years}\n"
-  for family, explanation in causes.explain(history, families) {
+  groupings_text(history.catalog, families.years, causes.explain(history, families))
+}
+
+fn groupings_text(catalog: Catalog, years: Span, explanations: [Explanation]) -> Text {
+  var text = "{explanations.size.with_noun("family", "families")} for {years}\n"
+  for family, explanation in explanations {
     text.add("{family_name(family)}: {members_text(explanation)}\n")
-    for cause in explanation.causes { text.add("  {cause_text(history.catalog, cause)}\n") }
+    for cause in explanation.causes { text.add("  {cause_text(catalog, cause)}\n") }
   }
 
   text
 }
 
-// A table with a row for each of a group's families, a row for its total and a column for each
-// year, and then the groupings.
+// How the two forms of a series differ. The CSV has no rows of totals, so that summing a column
+// doesn't count the trade twice.
+table Form | blank_amount: Str | empty_group_cell: Str | has_totals: Bool {
+  as_table | "-"               | "(blank)"             | true
+  as_csv   | ""                | ""                    | false
+}
+
+// A table with a column for each year, and then the groupings.
 pub fn series_table(history: History, take made: Breakdown) -> Text {
   proved require made.is_from(history)
 
-  Breakdown { finder, traded, groups } = take made
-  families = finder.families
-  explanations = causes.explain(history, families)
-  var rows = List<List<Text>>()
-  rows.push(headings(traded.extract.query, families.years))
-  for group in take groups {
-    labels: List<Text> = group.cells.map(cell => if cell.is_empty() { "(blank)" } else { cell })
-    for family in group.listed {
-      cells = group.columns.map(
-        column => family_cell(traded, group, column, family, explanations[family]) else "-"
-      )
-      rows.push(labels + [family_name(family)] + cells)
-    }
-
-    rows.push(
-      labels + ["total"] + group.columns.map(column => total_cell(traded, group, column) else "-")
-    )
-  }
-
+  (query, years) = (made.traded.extract.query, made.finder.families.years)
+  explanations = causes.explain(history, made.finder.families)
+  var rows: List<List<Text>> = [headings(query, years)]
   alignments = List.filled_by(rows[0].size, at => {
-    if at <= traded.extract.query.by.size { unicode.Align.left } else { unicode.Align.right }
+    if at <= query.by.size { unicode.Align.left } else { unicode.Align.right }
   })
 
-  "{unicode.format_table(rows, alignments)}\n{groupings(history, families)}"
+  each_row(made, explanations, :as_table, (row, _) => rows.push(row))
+  "{unicode.format_table(rows, alignments)}\n{groupings_text(history.catalog, years, explanations)}"
 }
 
-// A row for each of a group's families, with its codes and changes. There are no rows of totals, so
-// that summing a column doesn't count the trade twice.
+// Each row ends with its family's codes and changes.
 pub fn series_csv(history: History, take made: Breakdown) -> Text {
   proved require made.is_from(history)
 
-  Breakdown { finder, traded, groups } = take made
-  families = finder.families
-  explanations = causes.explain(history, families)
+  explanations = causes.explain(history, made.finder.families)
   descriptions = explanations.map(explanation => codes_and_changes(history.catalog, explanation))
   var writer = csv.Writer.for_programs(',', line_ending: :lf)
-  writer.write_row(csv_headings(traded.extract.query, families.years))
-  for group in take groups {
-    for family in group.listed {
-      cells = group.columns.map(
-        column => family_cell(traded, group, column, family, explanations[family]) else ""
-      )
-      writer.write_row((copy group.cells) + [family_name(family)] + cells + descriptions[family])
-    }
-  }
+  writer.write_row(csv_headings(made.traded.extract.query, made.finder.families.years))
+  each_row(made, explanations, :as_csv, (row, family) => {
+    if family is some(id) { writer.write_row(row + descriptions[id]) }
+  })
 
   writer.take_text()
+}
+
+// Passes on a row for each of a group's families, and then any row for its total, which has no
+// family. This takes the breakdown so that each group's memory is freed once it's done.
+fn each_row(
+  take made: Breakdown,
+  explanations: [Explanation],
+  form: Form,
+  handle: fn(take List<Text>, FamilyId?),
+) {
+  proved require are_groups_of(made.groups, made.finder, made.traded)
+
+  Breakdown { traded, groups, .. } = take made
+  for group in take groups {
+    labels: List<Text> =
+      group.cells.map(cell => if cell.is_empty() { form.empty_group_cell } else { cell })
+    for family in group.listed {
+      cells: List<Text> = group.columns.map(column => {
+        family_cell(traded, group, column, family, explanations[family]) else form.blank_amount
+      })
+
+      handle((copy labels) + [family_name(family)] + cells, family)
+    }
+
+    if form.has_totals {
+      cells: List<Text> =
+        group.columns.map(column => total_cell(traded, group, column) else form.blank_amount)
+      handle(labels + ["total"] + cells, none)
+    }
+  }
 }
 
 fn codes_and_changes(catalog: Catalog, explanation: Explanation) -> List<Text> {
