@@ -24,18 +24,19 @@ pub type WrittenFigures {
 
 pub fn WrittenFigures.new() -> WrittenFigures { WrittenFigures {} }
 
-pub fn WrittenFigures.add(edit self, row: Row, year: Year) {
+pub fn WrittenFigures.add(edit self, take row: Row, year: Year) {
   proved require year == value_of_digits(row.year, 10)
 
-  claim @rows == if succeeds { old @rows + [row] } else { old @rows }
+  claim @rows == if succeeds { old @rows + [old row] } else { old @rows }
 
-  line = row.line
-  number = Number.of(row.code) else fail Mistake { line, message: "`{row.code}` isn't a code" }
-  (units, places) = parse_value(row.value)
-    else fail Mistake { line, message: "`{row.value}` isn't a value, such as 1200 or -3.50" }
-  @figures.push(Figure { line, year, number, units, group: row.group })
+  spec with_row = @rows + [row]
+  Row { line, code, value, group, .. } = take row
+  number = Number.of(code) else fail Mistake { line, message: "`{code}` isn't a code" }
+  (units, places) = parse_value(value)
+    else fail Mistake { line, message: "`{value}` isn't a value, such as 1200 or -3.50" }
+  @figures.push(Figure { line, year, number, units, group })
   @places.push(places)
-  @rows = proof_only(@rows + [row])
+  @rows = proof_only(with_row)
 }
 
 // Returns the figures in the most places that any was written with, and how many that is. Returns
