@@ -21,7 +21,12 @@ pub fn columns(finder: FamilyFinder, figures: [Figure]) -> List<Column>? {
 
   years = finder.families.years
   var all = List<Column>()
-  for year in years.first..years.last + 1 { all.push(try column_for(finder, figures, year)) }
+  for year in years.first..years.last + 1 {
+    invariant every figure in figures { figure.year >= year or not finder.is_refused(figure) }
+
+    all.push(try column_for(finder, figures, year))
+  }
+
   all
 }
 
