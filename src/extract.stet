@@ -45,6 +45,7 @@ pub fn Extract.read(text: Str, query: Query) -> (Extract, WrittenFigures) {
   var reader = RowReader.new(text, query), written = WrittenFigures.new()
   var extract = Extract { query, has_match: List.filled(query.conditions.size, false) }
   while reader.next() is some(row) {
+    // Each row so far has become a figure exactly if the conditions keep it.
     invariant extract.query == query and written.rows == extract.kept_rows()
 
     year = years.parse(row.year)
