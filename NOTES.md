@@ -67,9 +67,6 @@ A run of `series` reports only the first of these that applies.
     table allows these names.
 
 ### Output
-- A series has 0 where a family had a code but no figure. It has `-`, or an empty cell in CSV, where
-  the family had no code, or the year has no kept figures at all (with `--by`, none in that group).
-  But a cell with a figure always has its amount, even a 0.
 - Every value is printed with the most decimal places that any kept figure has, in any year or group.
 - Conditions that keep rows only outside the chosen years give blank series, or no groups.
 - Groups are sorted by each `--by` column in turn, by Unicode code point. A figure of 0 is enough for
