@@ -190,6 +190,10 @@ These can mislead you, or get in your way:
   says to set `--from` a year earlier, which may add an empty year and merge families.
 - If a table closes a number and opens it again, that year's rows are the new code's, with no warning.
   They aren't late, even if a rule links the two meanings.
+- One late row makes its whole year look reported, so the other families read 0 there, and not `-`.
+- Damaged figures that are still valid CSV are added up as they stand, as when rows are pasted twice,
+  the last value is cut short, or two lone `"` marks join rows into one quoted cell.
+- In the table, an empty cell and the text `(blank)` make two groups with the same label.
 
 The tests run the built program on 10,000 codes a year for 35 years, with a million figures. That
 takes about 2 seconds and 220 MB, with or without `--late`. Some inputs cost more:
@@ -199,6 +203,8 @@ takes about 2 seconds and 220 MB, with or without `--late`. Some inputs cost mor
 - Each million links takes about 10 seconds and 400 MB, and a rule has one for every pair of a source
   and a target. So `85* -> 85*` over 3,000 codes takes a minute and a half and 3.5 GB, and `* -> *`
   over 10,000 would need some 40 GB.
+- One value with many decimal places slows the whole run, even from outside the chosen years, so a
+  million rows take about 7 seconds with one of 300 places, and 36 seconds and 1.1 GB with one of 1,074.
 
 ## What's proved, and what's tested
 The proofs start once the files and the options have been read, and stop before the answer is laid
