@@ -1,6 +1,7 @@
 import cli
 import io
 import system { unquoted_line }
+import ./breakdown
 import ./comparison { Disagreement }
 import ./families { Families }
 import ./history { History }
@@ -125,6 +126,9 @@ fn main() -> u8 {
   // Only history.read makes a History, so any that's printed is the one that they agreed on.
   claim never uses history.read except [comparison.read_with_both]
   claim comparison.read_with_both.calls.size <= 1
+
+  // No series gets around the refusals.
+  claim never uses breakdown.groups except [refusals.checked_breakdown]
 
   command = cli.read<Command>("code-families") catch e { return cli.report(e) }
   print(output_of(command)) catch e {
