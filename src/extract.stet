@@ -2,14 +2,14 @@
 import ./figures { WrittenFigures }
 import ./matcher { SecondSpelling }
 import ./mistake { Mistake }
-import ./query { Query, is_left_out_by_code, is_kept, is_unknown_amount }
+import ./query { Query, is_kept, is_left_out_by_code, is_unknown_amount }
 import ./rows { Row, RowReader }
 import ./years { Span, Year }
 
 // A row that isn't kept, so its code needn't be a number.
 pub data LeftOut { year: Year, code: Text, group: List<Text> }
 
-// What a file's rows show, apart from their figures. They're all well formed.
+// What a file's rows show, apart from their figures. It may have no rows, or keep none.
 pub type Extract {
   pub readonly query: Query,
   pub readonly years: Span? = none,
@@ -35,8 +35,8 @@ pub spec fn Extract.kept_rows(self) -> [Row] {
   @rows.filter(row => is_kept(@query.conditions, row.matched))
 }
 
-// Also returns the figures of the kept rows. Fails at a mistake in the header, or at the first
-// malformed row.
+// Reads a file, and returns what its rows show along with the figures of those that are kept. It
+// fails at a mistake in the header, or at the first malformed row.
 pub fn Extract.read(text: Str, query: Query) -> (Extract, WrittenFigures) {
   claim if succeeds {
     result.0.query == query and result.1.rows == result.0.kept_rows()

@@ -25,8 +25,7 @@ pub type RowReader {
 
 pub const no_figures = Mistake { line: 1, message: "there are no figures" }
 
-// Reads the header. csv.named_reader won't do, since it wants even ignored columns' names to
-// differ.
+// This reads the header itself, since csv.named_reader wants even ignored columns' names to differ.
 pub fn RowReader.new(text: Str, query: Query) -> RowReader {
   from text
 
